@@ -1,0 +1,163 @@
+// The cell's state in memory. It changes only by applying entries, both while a technician works
+// and when the journal is replayed, so the two can't disagree.
+pub module
+
+import ./frames { Axis, Breach, Component, Frame, Limits, Offset }
+
+pub type Change =
+  | add(offset: Offset, limits: Limits)
+  | jog(correction: Offset)
+  | limit(axis: Axis, low: Component, high: Component)
+
+pub data Edit { frame: Text, change: Change }
+
+pub type Event = begin(technician: Text) | change(Edit) | commit | cancel
+
+pub data Entry { at: Moment, event: Event }
+
+pub type Refusal = no_session | unknown_frame | name_taken | out_of_limits(Breach)
+
+// An edit that was accepted, with the offset that it gave its frame.
+pub data Step { at: Moment, made: Edit, offset: Offset }
+
+pub type Outcome = committed(at: Moment) | canceled | unfinished
+
+pub data Session { technician: Text, began: Moment, steps: List<Step>, outcome: Outcome }
+
+// The open session. The frames that it has changed are kept apart until it commits.
+data Draft {
+  technician: Text,
+  began: Moment,
+  steps: List<Step> = [],
+  frames: Map<Text, Frame> = Map(),
+}
+
+pub type Ledger {
+  pub readonly frames: Map<Text, Frame> = Map(),  // as the last commit left them
+  pub readonly sessions: List<Session> = [],      // those that have ended, oldest first
+  draft: Draft? = none,
+}
+  // The offsets are those that the committed sessions recorded, each to its last step, and owe
+  // nothing to any other session.
+  claim every name: Text { offset_in(@frames, name) == last_committed(@sessions, name) }
+  claim if @draft is some(draft) {
+    every name: Text {
+      offset_in(draft.frames, name) == last_recorded(draft.steps, name)
+    }
+  }
+
+spec fn offset_in(frames: Map<Text, Frame>, name: Str) -> Offset? { frames.get(name)?.offset }
+
+spec fn last_recorded(steps: [Step], name: Str) -> Offset? {
+  last = try steps.last()
+  if last.made.frame == name { last.offset } else { last_recorded(steps[..steps.size - 1], name) }
+}
+
+spec fn last_committed(sessions: [Session], name: Str) -> Offset? {
+  last = try sessions.last()
+  if last.outcome is :committed(_) and last_recorded(last.steps, name) is some(offset) {
+    return offset
+  }
+
+  last_committed(sessions[..sessions.size - 1], name)
+}
+
+pub fn Ledger.new() -> Ledger {
+  claim result.frames.is_empty() and not result.is_open()
+
+  Ledger {}
+}
+
+pub fn Ledger.is_open(self) -> Bool { @draft is not none }
+
+// Returns the frame as the open session sees it, with that session's edits.
+pub fn Ledger.working_frame(self, name: Str) -> Frame? {
+  if @draft is some(draft) and draft.frames.get(name) is some(frame) { return frame }
+  try @frames.get(name)
+}
+
+fn changed(frame: Frame?, change: Change) -> Frame fails Refusal {
+  match (frame, change) {
+    (none, :add(offset, limits)) => Frame.new(offset, limits)
+    (none, _) => fail Refusal.unknown_frame
+    (some(_), :add(_, _)) => fail Refusal.name_taken
+    (some(known), :jog(correction)) => known.jogged(correction)
+    (some(known), :limit(axis, low, high)) => known.limited(axis, low, high)
+  } catch Breach(breach) {
+    fail Refusal.out_of_limits(breach)
+  }
+}
+
+// Returns the frame that an edit would give, or fails as `apply` would. It changes nothing.
+pub fn Ledger.preview(self, wanted: Edit) -> Frame fails Refusal {
+  // A correction builds on the session's earlier ones, and only a limit can stop it.
+  claim if @is_open()
+      and wanted.change is :jog(correction)
+      and @working_frame(wanted.frame) is some(frame) {
+    succeeds == (frame.jogged(correction) returns _)
+      and if succeeds { result == frame.jogged(correction) }
+  }
+
+  if not @is_open() { fail Refusal.no_session }
+  changed(@working_frame(wanted.frame), wanted.change)
+}
+
+pub fn Ledger.apply(edit self, entry: Entry) fails Refusal {
+  // An entry that's refused changes nothing, and only a commit changes the cell's frames.
+  claim if fails { identical(self, old self) }
+  claim if entry.event is not :commit { identical(@frames, old @frames) }
+
+  // A commit applies all of the session, so the frames are exactly those that were in memory.
+  claim if entry.event is :commit {
+    succeeds == (old self).is_open()
+      and every name: Text { @frames.get(name) == (old self).working_frame(name) }
+  }
+
+  // Nothing is left of an earlier session that didn't commit.
+  claim if entry.event is :begin(_) {
+    succeeds and @is_open() and every name: Text { @working_frame(name) == @frames.get(name) }
+  }
+
+  // An edit does what its preview said, and leaves the other frames alone.
+  claim if entry.event is :change(made) {
+    succeeds == ((old self).preview(made) returns _)
+      and if (old self).preview(made) returns frame {
+        @is_open() and @working_frame(made.frame) == frame
+      }
+      and every name: Text {
+        name == made.frame or @working_frame(name) == (old self).working_frame(name)
+      }
+  }
+
+  match entry.event {
+    :begin(technician) => {
+      @abandon()
+      @draft = Draft { technician, began: entry.at }
+    }
+    :change(made) => {
+      frame = @preview(made)
+      edit draft = @draft else fail Refusal.no_session
+      draft.steps.push(Step { at: entry.at, made, offset: frame.offset })
+      draft.frames[made.frame] = frame
+    }
+    :commit | :cancel if not @is_open() => fail Refusal.no_session
+    :commit => @close(:committed(entry.at))
+    :cancel => @close(:canceled)
+  }
+}
+
+// Discards the open session, if there is one, as a restart does.
+pub fn Ledger.abandon(edit self) {
+  claim identical(@frames, old @frames) and not @is_open()
+
+  @close(:unfinished)
+}
+
+fn Ledger.close(edit self, outcome: Outcome) {
+  Draft { technician, began, steps, frames } = @draft.take() else return
+  if outcome is :committed(_) {
+    for name, frame in frames { @frames[name] = frame }
+  }
+
+  @sessions.push(Session { technician, began, steps, outcome })
+}
