@@ -2,6 +2,7 @@
 // and when the journal is replayed, so the two can't disagree.
 pub module
 
+import bytes { Bytes }
 import ./frames { Axis, Breach, Component, Frame, Limits, Offset }
 
 pub type Change =
@@ -13,7 +14,12 @@ pub data Edit { frame: Text, change: Change }
 
 pub type Event = begin(technician: Text) | change(Edit) | commit | cancel
 
+// One record of the journal.
 pub data Entry { at: Moment, event: Event }
+pub Entry is Bytes { is_saved = true }
+
+// An entry reads back as it was written.
+claim every entry: Entry { bytes.try_decode<Entry>(bytes.encode(entry)) == entry }
 
 pub type Refusal = no_session | unknown_frame | name_taken | out_of_limits(Breach)
 
