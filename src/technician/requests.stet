@@ -1,0 +1,107 @@
+// Reads the lines that a technician types during a session.
+import model/frames { Amount, Axis, Component, Limits, Offset }
+import model/ledger { Change, Edit }
+
+pub type Request = change(Edit) | commit | commit_anyway | cancel
+
+pub data Mistake { message: Text }
+
+const add_usage = "add FRAME AXIS=START:LOW..HIGH ..."
+const jog_usage = "jog FRAME AXIS=AMOUNT ..."
+const limit_usage = "limit FRAME AXIS=LOW..HIGH"
+
+fn expected(usage: Str) -> Mistake { Mistake { message: "expected {usage}" } }
+
+// Returns none for a blank line or a comment.
+pub fn parse(line: [u8]) -> Request? fails Mistake {
+  if line.trim().starts_with("#") { return none }
+  text = line.utf8() else fail Mistake { message: "the line isn't UTF-8" }
+  words = text.words().list()
+  match words {
+    [] => none
+    ["commit"] => :commit
+    ["commit", "anyway"] => :commit_anyway
+    ["cancel"] => :cancel
+    ["add", name, _, ..] => change_to(name, parse_add(words[2..]))
+    ["jog", name, _, ..] => change_to(name, parse_jog(words[2..]))
+    ["limit", name, word] => change_to(name, parse_limit(word))
+    ["add", ..] => fail expected(add_usage)
+    ["jog", ..] => fail expected(jog_usage)
+    ["limit", ..] => fail expected(limit_usage)
+    else => fail expected("add, jog, limit, commit or cancel")
+  }
+}
+
+fn change_to(name: Str, take change: Change) -> Request fails Mistake {
+  // With `=`, it's most likely an axis that was typed where the name belongs.
+  if name.chars.any(c => c == '=' or c.is_space() or c.is_unsafe_to_print()) {
+    fail Mistake { message: "a frame's name can't have '=', a space or a control character" }
+  }
+
+  :change(Edit { frame: name, change })
+}
+
+fn parse_add(words: [Str]) -> Change fails Mistake {
+  var offset = Offset {}, limits = Limits {}
+  for (axis, text) in by_axis(words, add_usage) {
+    (start, some(range)) = text.cut(':') else fail expected(add_usage)
+    offset.set(axis, parse_number(axis, start))
+    (low, high) = parse_range(axis, range, add_usage)
+    limits.set(axis, low, high)
+  }
+
+  :add(offset, limits)
+}
+
+fn parse_jog(words: [Str]) -> Change fails Mistake {
+  var correction = Offset {}
+  for (axis, text) in by_axis(words, jog_usage) { correction.set(axis, parse_number(axis, text)) }
+  :jog(correction)
+}
+
+fn parse_limit(word: Str) -> Change fails Mistake {
+  (axis, text) = split_axis(word, limit_usage)
+  (low, high) = parse_range(axis, text, limit_usage)
+  :limit(axis, low, high)
+}
+
+// Takes apart words such as `x=1.5`, in which each axis may appear once.
+fn by_axis(words: [Str], usage: Str) -> List<(Axis, Text)> fails Mistake {
+  var found = List<(Axis, Text)>()
+  for word in words {
+    (axis, text) = split_axis(word, usage)
+    if found.any(earlier => earlier.0 == axis) {
+      fail Mistake { message: "axis {axis.name} is given twice" }
+    }
+
+    found.push((axis, text))
+  }
+
+  found
+}
+
+fn split_axis(word: Str, usage: Str) -> (Axis, Text) fails Mistake {
+  (name, some(text)) = word.cut('=') else fail expected(usage)
+  axis = Axis.from_name(name)
+    else fail Mistake { message: "'{name}' isn't an axis: use x, y, z, rx, ry or rz" }
+  (axis, text)
+}
+
+fn parse_range(axis: Axis, text: Str, usage: Str) -> (Component, Component) fails Mistake {
+  if text.contains("...") { fail expected(usage) }  // -5...5 would end at 0.5.
+  (low_text, some(high_text)) = text.cut_text("..") else fail expected(usage)
+  low = parse_number(axis, low_text)
+  high = parse_number(axis, high_text)
+  if low > high {
+    fail Mistake { message: "axis {axis.name}: the low limit is above the high one" }
+  }
+
+  (low, high)
+}
+
+fn parse_number(axis: Axis, text: Str) -> Component fails Mistake {
+  if Amount.read(text) is some(amount) and Component.of(amount) is some(value) { return value }
+  fail Mistake {
+    message: "axis {axis.name}: '{text}' isn't a number within a trillion of 0, with at most 3 decimal places",
+  }
+}

@@ -1,0 +1,47 @@
+fn to_vise(take change: Change) -> Request { :change(Edit { frame: "vise", change }) }
+
+fn mistake_in(line: [u8]) -> Text {
+  _ = parse(line) catch mistake { return mistake.message }
+  "accepted"
+}
+
+test "each kind of line" {
+  expect parse(each("", " \t", "# touch point 3")) is none
+  expect parse("commit") == :commit
+  expect parse(" commit  anyway ") == :commit_anyway
+  expect parse("cancel") == :cancel
+  expect parse("jog vise rz=-0.25 x=+1") == to_vise(:jog(Offset { x: 1, rz: -0.25 }))
+  expect parse("limit vise ry=-2..-0.5") == to_vise(:limit(:ry, -2, -0.5))
+  expect parse("add vise z=120:115..125.5") == to_vise(
+    :add(Offset { z: 120 }, Limits { low: Offset { z: 115 }, high: Offset { z: 125.5 } })
+  )
+}
+
+test "a jog reads back as it was written" (correction: Offset) {
+  words = Axis.all.map(axis => "{axis.name}={correction.on(axis)}")
+  expect parse("jog vise {words.join(" ")}") == to_vise(:jog(correction))
+}
+
+test "each mistake says what's wrong" {
+  expect mistake_in(each("jig vise x=1", "commit now"))
+    == "expected add, jog, limit, commit or cancel"
+  expect mistake_in(each("jog vise", "jog vise 1")) == "expected {jog_usage}"
+  expect mistake_in(each("add vise", "add vise x=1", "add vise x=1:2")) == "expected {add_usage}"
+  expect mistake_in(each("limit vise x=1..2 y=1..2", "limit vise x=-5...5"))
+    == "expected {limit_usage}"
+  expect mistake_in("jog vise x=1 x=2") == "axis x is given twice"
+  expect mistake_in("jog vise w=1") == "'w' isn't an axis: use x, y, z, rx, ry or rz"
+  expect mistake_in("limit vise y=2..1") == "axis y: the low limit is above the high one"
+  expect mistake_in(each("add x=0:0..1 y=0:0..1", "jog a\u{1b}b x=1")).starts_with("a frame's name")
+  expect mistake_in([0xff]) == "the line isn't UTF-8"
+}
+
+test "a number is never rounded or guessed at" {
+  number =
+    each("", "0.0001", "1,5", "nan", "--1", "1mm", "1000000000000.001", "99999999999999999999")
+  expect mistake_in("jog vise z={number}").starts_with("axis z: '{number}' isn't a number")
+}
+
+test "no line makes the parser panic" (start: Bool, line: List<u8>) {
+  _ = mistake_in(concat([if start { "add vise x=" } else { "" }, line]))
+}
