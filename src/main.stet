@@ -1,1 +1,42 @@
-fn main() {}
+import cli
+import io
+import system
+import journal/journal
+import technician/console
+import technician/reports
+
+// Keeps a robot cell's frame offsets, in a journal in the folder CELL.
+data Options { cell: cli.File, command: Command }
+Options is cli.Cli { cell as "CELL", command as "COMMAND" }
+
+type Command =
+  | session(technician: Technician)  // calibrate, by the lines on standard input
+  | show(frame: Text?)               // print the offsets, or one frame's with its limits
+
+type Technician = Text where not it.is_blank(), "can't be blank"
+
+fn run(cell: Path, command: Command) -> u8 {
+  report = match command {
+    :session(technician) => return if console.calibrate(cell, technician) { 0 } else { 1 }
+    :show(frame) => reports.show(journal.read(cell), frame)
+  }
+
+  io.write_stdout(report)
+  0
+}
+
+fn report_error(exit_code: u8, message: Str) -> u8 {
+  io.report(exit_code, "offsets: {system.unquoted_line(message)}")
+}
+
+fn main() -> u8 {
+  options = cli.read<Options>("offsets") catch e { return cli.report(e) }
+  run(options.cell.path(), options.command) catch e {
+    match e {
+      reports.UnknownFrame(frame) => report_error(1, "there's no frame named {frame.name}")
+      journal.Failure(failure) =>
+        report_error(if failure is :commit_unknown(_) { 4 } else { 3 }, "{failure}")
+      io.Error(reason) => report_error(3, "the output is incomplete: {reason}")
+    }
+  }
+}

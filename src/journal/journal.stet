@@ -18,6 +18,18 @@ pub type Failure =
   | disk(detail: Text)            // Nothing was saved.
   | commit_unknown(detail: Text)  // A restart may find the session, or may not.
 
+pub Failure is Shown {
+  fn text(self) -> Text {
+    match self {
+      :no_journal => "that folder has no journal"
+      :session_open => "another session is open"
+      :damaged(detail) => "the journal is damaged: {detail}"
+      :disk(detail) => "the journal can't be used: {detail}"
+      :commit_unknown(detail) => "the session may or may not be committed: {detail}"
+    }
+  }
+}
+
 fn failure_of(e: error.Error) -> Failure {
   if e.cause is :damaged { :damaged(e.operator_message()) } else { :disk(e.operator_message()) }
 }

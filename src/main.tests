@@ -1,0 +1,143 @@
+// These tests run the real main on a simulated machine.
+import server/scenarios { CommandResult, HostProcess, becomes_true, run_command, start_command }
+
+const opened = "is open: add, jog or limit frames, then commit or cancel\n"
+
+const first_session = """
+  add vise x=500:495..505 rz=90:88..92
+  add gripper z=120:119..121
+  commit
+  """
+
+const first_offsets = """
+  frame          x      y        z     rx     ry      rz
+  gripper    0.000  0.000  120.000  0.000  0.000   0.000
+  vise     500.000  0.000    0.000  0.000  0.000  90.000
+
+  """
+
+const two_jogs = "jog vise x=0.25 rz=-1\njog gripper z=-0.5\n"
+
+const jogged_offsets = """
+  frame          x      y        z     rx     ry      rz
+  gripper    0.000  0.000  119.500  0.000  0.000   0.000
+  vise     500.250  0.000    0.000  0.000  0.000  89.000
+
+  """
+
+fn with_empty_disk(scene: fn()) { scenarios.run(main, autostart: false, scene) }
+
+// Runs a scene in which the first session has been committed.
+fn with_cell(scene: fn()) {
+  with_empty_disk(() => {
+    expect calibrate(first_session).exit_code == 0
+    scene()
+  })
+}
+
+fn calibrate(lines: Str) -> CommandResult { run_command("cell session ann", input: lines) }
+
+// Returns what a command prints, which has to succeed with nothing to warn of.
+fn output_of(command: Str) -> Text {
+  result = run_command("cell {command}")
+  expect (result.exit_code, result.stderr) == (0, "")
+  result.stdout
+}
+
+// Starts a session, and leaves it open after two corrections.
+fn session_under_way() -> HostProcess {
+  process = start_command("cell session bob")
+  process.type_text(two_jogs)
+  expect becomes_true(1s, () => process.stdout().contains("z=119.500"))
+  process
+}
+
+test "a session prints each new offset, and commits them together" with scenarios {
+  with_cell(() => {
+    expect output_of("show") == first_offsets
+    expect calibrate("{two_jogs}commit\n") == CommandResult {
+      stdout: "session 2 {opened}"
+        + "vise x=500.250 y=0.000 z=0.000 rx=0.000 ry=0.000 rz=89.000\n"
+        + "gripper x=0.000 y=0.000 z=119.500 rx=0.000 ry=0.000 rz=0.000\n"
+        + "session 2 is committed\n",
+    }
+
+    expect output_of("show") == jogged_offsets
+  })
+}
+
+test "a session that isn't committed changes nothing" with scenarios {
+  with_cell(() => {
+    (ending, reason) =
+      each(("cancel\ncommit\n", "it was canceled"), ("", "the input ended without a commit"))
+    result = calibrate("{two_jogs}{ending}")
+    expect (result.exit_code, result.stderr) == (1, "session 2 is discarded: {reason}\n")
+    expect output_of("show") == first_offsets
+  })
+}
+
+test "a rejected correction names its axis, and holds up a plain commit" with scenarios {
+  with_cell(() => {
+    result = calibrate("{two_jogs}jog vise x=1 rz=-1.001\ncommit\n")
+    expect result.exit_code == 1
+    expect result.stderr == """
+      line 3 is rejected: vise axis rz would be 87.999, outside 88.000..92.000
+      line 4 is rejected: an earlier line was rejected, so type 'commit anyway' or 'cancel'
+      session 2 is discarded: the input ended without a commit
+
+      """
+
+    expect output_of("show") == first_offsets
+  })
+}
+
+test "a session goes on after a rejected line" with scenarios {
+  with_cell(() => {
+    (line, message) = each(
+      ("jog vise x=1 y=1", "vise axis y would be 1.000, outside 0.000..0.000"),
+      ("limit vise x=0..1", "vise axis x would be 500.000, outside 0.000..1.000"),
+      ("jog vice x=1", "there's no frame named vice"),
+      ("add vise x=0:0..1", "there's already a frame named vise"),
+      ("jog vise", "expected jog FRAME AXIS=AMOUNT ..."),
+    )
+
+    result = calibrate("{line}\n{two_jogs}commit anyway\n")
+    expect (result.exit_code, result.stderr) == (0, "line 1 is rejected: {message}\n")
+    expect output_of("show") == jogged_offsets
+  })
+}
+
+test "one frame is shown with its limits" with scenarios {
+  with_cell(() => {
+    expect calibrate("limit vise y=-1..1\ncommit").exit_code == 0
+    expect output_of("show vise") == """
+      frame             x       y      z     rx     ry      rz
+      vise        500.000   0.000  0.000  0.000  0.000  90.000
+      low limit   495.000  -1.000  0.000  0.000  0.000  88.000
+      high limit  505.000   1.000  0.000  0.000  0.000  92.000
+
+      """
+  })
+}
+
+test "an open session keeps out another, and readers see the last commit" with scenarios {
+  with_cell(() => {
+    process = session_under_way()
+    expect calibrate("jog vise x=1\ncommit\n")
+      == CommandResult { exit_code: 3, stderr: "offsets: another session is open\n" }
+    expect output_of("show") == first_offsets
+    process.type_text("commit\n")
+    expect process.wait_for_exit(1s) == 0
+    expect output_of("show") == jogged_offsets
+  })
+}
+
+test "a wrong folder, frame or technician is an error" with scenarios {
+  with_cell(() => {
+    expect run_command("cel show")
+      == CommandResult { exit_code: 3, stderr: "offsets: that folder has no journal\n" }
+    expect run_command("cell show vice")
+      == CommandResult { exit_code: 1, stderr: "offsets: there's no frame named vice\n" }
+    expect run_command("cell session ' '").exit_code == 2
+  })
+}

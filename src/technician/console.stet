@@ -1,0 +1,80 @@
+// Runs a calibration session from standard input.
+pub module
+
+import io
+import journal/journal { Calibration }
+import model/frames { Axis, Offset }
+import model/ledger { Edit, Refusal }
+import ./requests { Mistake }
+
+type Decision = commit | cancel(reason: Text)
+
+// Returns whether the session was committed.
+pub fn calibrate(folder: Path, technician: Str) -> Bool fails journal.Failure {
+  var session = journal.begin(folder, technician)
+  number = session.number
+  Console.print("session {number} is open: add, jog or limit frames, then commit or cancel")
+  decision = take_requests(edit session) catch failure { Decision.cancel("{failure}") }
+  match decision {
+    :commit => {
+      session.commit()
+      Console.print("session {number} is committed")
+      true
+    }
+    :cancel(reason) => {
+      session.cancel() catch failure { io.print_error("the cancel wasn't journaled: {failure}") }
+      io.print_error("session {number} is discarded: {reason}")
+      false
+    }
+  }
+}
+
+fn take_requests(edit session: Calibration) -> Decision fails journal.Failure | io.Error {
+  var input = io.stdin(), line_number = 0, has_rejection = false
+  while input.read_line() is some(line) {
+    line_number += 1
+    decision = answer(edit session, line, has_rejection) catch Mistake(mistake) {
+      io.print_error("line {line_number} is rejected: {mistake.message}")
+      has_rejection = true
+      continue
+    }
+
+    if decision is some(made) { return made }
+  }
+
+  :cancel("the input ended without a commit")
+}
+
+// Carries out one line, and returns none if the session goes on.
+fn answer(edit session: Calibration, line: [u8], has_rejection: Bool) -> Decision?
+    fails Mistake | journal.Failure {
+  match try requests.parse(line) {
+    :change(wanted) => {
+      frame = session.record(wanted) catch Refusal(refusal) { fail explain(wanted, refusal) }
+      Console.print("{wanted.frame} {describe(frame.offset)}")
+      none
+    }
+    // A script or a paste doesn't stop at a rejection, and would commit the rest without it.
+    :commit if has_rejection => fail Mistake {
+      message: "an earlier line was rejected, so type 'commit anyway' or 'cancel'",
+    }
+    :commit | :commit_anyway => :commit
+    :cancel => :cancel("it was canceled")
+  }
+}
+
+fn explain(wanted: Edit, refusal: Refusal) -> Mistake {
+  message: Text = match refusal {
+    :unknown_frame => "there's no frame named {wanted.frame}"
+    :name_taken => "there's already a frame named {wanted.frame}"
+    :out_of_limits(breach) => "{wanted.frame} axis {breach.axis.name} would be {breach.value}, "
+      + "outside {breach.low}..{breach.high}"
+    :no_session => panic("a Calibration's session is open")
+  }
+
+  Mistake { message }
+}
+
+fn describe(offset: Offset) -> Text {
+  Axis.all.map(axis => "{axis.name}={offset.on(axis)}").join(" ")
+}
