@@ -36,7 +36,7 @@ fn main() -> u8 {
       reports.UnknownFrame(frame) => report_error(1, "there's no frame named {frame.name}")
       journal.Failure(failure) =>
         report_error(if failure is :commit_unknown(_) { 4 } else { 3 }, "{failure}")
-      io.Error(reason) => report_error(3, "the output is incomplete: {reason}")
+      io.Error(reason) => report_error(3, "{reason}")
     }
   }
 }

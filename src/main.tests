@@ -1,5 +1,8 @@
 // These tests run the real main on a simulated machine.
-import server/scenarios { CommandResult, HostProcess, becomes_true, run_command, start_command }
+import server/scenarios {
+  CommandResult, HostProcess, becomes_true, check_all_or_nothing, check_concurrent, power_loss,
+  run_command, set_disk_fault, start_command,
+}
 
 const opened = "is open: add, jog or limit frames, then commit or cancel\n"
 
@@ -139,5 +142,75 @@ test "a wrong folder, frame or technician is an error" with scenarios {
     expect run_command("cell show vice")
       == CommandResult { exit_code: 1, stderr: "offsets: there's no frame named vice\n" }
     expect run_command("cell session ' '").exit_code == 2
+  })
+}
+
+test "a power failure in the middle of a session discards all of it" with scenarios {
+  with_cell(() => {
+    process = session_under_way()
+    if each(true, false) { power_loss() } else { process.signal(:kill) }
+    expect output_of("show") == first_offsets
+
+    // The next commit mustn't pick up the corrections that were cut off.
+    expect calibrate("{two_jogs}commit\n").stdout.ends_with("session 3 is committed\n")
+    power_loss()
+    expect output_of("show") == jogged_offsets
+  })
+}
+
+test "whatever fails, a session is applied completely or not at all" with scenarios {
+  with_cell(() => check_all_or_nothing("cell session bob", input: "{two_jogs}commit\n", reads: [
+    "cell show",
+  ]))
+}
+
+test "whatever fails, the exit code is true, and offsets that were shown are never taken back"
+    with scenarios {
+  with_cell(() => {
+    result = simulate(() => calibrate("{two_jogs}commit\n"))
+    shown = output_of("show")
+    expect shown == first_offsets or shown == jogged_offsets
+    if result.exit_code == 0 { expect shown == jogged_offsets }
+    if result.exit_code is 1 | 3 { expect shown == first_offsets }
+    power_loss()
+    expect output_of("show") == shown
+  })
+}
+
+test "whatever fails in the first session, the cell can be set up afterward" with scenarios {
+  with_empty_disk(() => {
+    _ = simulate(() => calibrate(first_session))
+    _ = calibrate(first_session)  // This is rejected if the first one got through.
+    power_loss()
+    expect output_of("show") == first_offsets
+  })
+}
+
+test "a correction that can't be journaled ends its session" with scenarios {
+  with_cell(() => {
+    process = session_under_way()
+    set_disk_fault(each(:full, :error))
+    process.type_text("jog vise x=1\ncommit anyway\n")
+    expect process.wait_for_exit(1m) == 3
+    set_disk_fault(:ok)
+    expect output_of("show") == first_offsets
+  })
+}
+
+test "two commands at once act as if one ran after the other" with scenarios {
+  with_cell(() => {
+    session = "cell session bob"
+    (first, second) = each((session, session), (session, "cell show"), ("cell show", session))
+
+    // Only one of these corrections fits within the limits.
+    lines = "jog vise x=3\ncommit\n"
+    check_concurrent(
+      first,
+      second,
+      reads: ["cell show"],
+      busy: ["another session is open"],
+      first_input: lines,
+      second_input: lines,
+    )
   })
 }

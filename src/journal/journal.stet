@@ -57,8 +57,16 @@ pub fn read(folder: Path) -> Ledger fails Failure {
     fail if e.cause is :missing { Failure.no_journal } else { failure_of(e) }
   }
 
+  sync_log(folder) catch e { fail Failure.disk("{e}") }
   state.abandon()
   state
+}
+
+// A session that's killed as it commits may leave that record written, but not yet on disk. Nobody
+// may be shown offsets that a power failure could still take back.
+fn sync_log(folder: Path) fails io.Error {
+  io.sync("{folder}/{log_name}.0")
+  io.sync("{folder}/{log_name}.1")
 }
 
 // The open session. It holds the log, which keeps every other session out until the program ends.

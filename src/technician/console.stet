@@ -10,11 +10,15 @@ import ./requests { Mistake }
 type Decision = commit | cancel(reason: Text)
 
 // Returns whether the session was committed.
-pub fn calibrate(folder: Path, technician: Str) -> Bool fails journal.Failure {
+pub fn calibrate(folder: Path, technician: Str) -> Bool fails journal.Failure | io.Error {
   var session = journal.begin(folder, technician)
   number = session.number
   Console.print("session {number} is open: add, jog or limit frames, then commit or cancel")
-  decision = take_requests(edit session) catch failure { Decision.cancel("{failure}") }
+  decision = take_requests(edit session) catch failure {
+    discard(take session, "reading or journaling a line failed")
+    fail failure
+  }
+
   match decision {
     :commit => {
       session.commit()
@@ -22,11 +26,15 @@ pub fn calibrate(folder: Path, technician: Str) -> Bool fails journal.Failure {
       true
     }
     :cancel(reason) => {
-      session.cancel() catch failure { io.print_error("the cancel wasn't journaled: {failure}") }
-      io.print_error("session {number} is discarded: {reason}")
+      discard(take session, reason)
       false
     }
   }
+}
+
+fn discard(take session: Calibration, reason: Str) {
+  io.print_error("session {session.number} is discarded: {reason}")
+  session.cancel() catch failure { io.print_error("the cancel wasn't journaled: {failure}") }
 }
 
 fn take_requests(edit session: Calibration) -> Decision fails journal.Failure | io.Error {
