@@ -1,7 +1,7 @@
 // These tests run the real main on a simulated machine.
 import server/scenarios {
   CommandResult, HostProcess, becomes_true, check_all_or_nothing, check_concurrent, power_loss,
-  run_command, set_disk_fault, start_command,
+  run_command, set_disk_fault, start_command, read_file_bytes, remove_file, write_file,
 }
 
 const opened = "is open: add, jog or limit frames, then commit or cancel\n"
@@ -159,9 +159,15 @@ test "a power failure in the middle of a session discards all of it" with scenar
 }
 
 test "whatever fails, a session is applied completely or not at all" with scenarios {
-  with_cell(() => check_all_or_nothing("cell session bob", input: "{two_jogs}commit\n", reads: [
-    "cell show",
-  ]))
+  with_cell(() => {
+    check_all_or_nothing(
+      "cell session bob",
+      input: "{two_jogs}commit\n",
+      reads: ["cell show"],
+      // An interrupted session uses up a number, so a second try leaves a different one here.
+      ignored_files: ["cell/last-commit"],
+    )
+  })
 }
 
 test "whatever fails, the exit code is true, and offsets that were shown are never taken back"
@@ -212,5 +218,60 @@ test "two commands at once act as if one ran after the other" with scenarios {
       first_input: lines,
       second_input: lines,
     )
+  })
+}
+
+// The log's two files take turns, and the one in use has the most in it.
+fn log_file() -> (Text, List<u8>) {
+  files =
+    ["cell/journal.0", "cell/journal.1"].map(name => (Text(name), read_file_bytes(name) else []))
+  files.max_by(file => file.1.size) else panic("there are two")
+}
+
+test "a damaged or shortened journal never gives wrong offsets" (from_end: u16, flipped_bits: u8?)
+    with scenarios {
+  with_cell(() => {
+    expect calibrate("{two_jogs}commit\n").exit_code == 0
+    (name, saved) = log_file()
+    var contents = copy saved
+    last = contents.find_last_where(byte => byte != 0) else panic("the file is all padding")
+    at = last - Int(from_end) % (last + 1)
+    if flipped_bits is some(bits) { contents[at] ^= bits } else { contents.truncate(at) }
+    write_file(name, contents)
+
+    result = run_command("cell show")
+    if result.exit_code == 0 {
+      expect result.stdout == jogged_offsets
+    } else {
+      expect result.exit_code == 3 and result.stderr.contains("the journal is damaged")
+      expect calibrate("commit\n").exit_code == 3
+    }
+  })
+}
+
+test "a lost commit is reported until the marker is removed" with scenarios {
+  with_cell(() => {
+    (name, backup) = log_file()
+    expect calibrate("{two_jogs}commit\n").exit_code == 0
+    for each_file in ["cell/journal.0", "cell/journal.1"] { write_file(each_file, "") }
+    write_file(name, backup)
+
+    refusal = CommandResult {
+      exit_code: 3,
+      stderr: "offsets: the journal is damaged: session 2 was committed, but that record is gone\n",
+    }
+
+    expect run_command("cell show") == refusal
+    expect calibrate("commit\n") == refusal
+    remove_file("cell/last-commit")
+    expect output_of("show") == first_offsets
+  })
+}
+
+test "a deleted log isn't taken for a new cell" with scenarios {
+  with_cell(() => {
+    for name in ["cell/journal.0", "cell/journal.1"] { remove_file(name) }
+    expect run_command("cell show").stderr.contains("the journal is damaged")
+    expect calibrate(first_session).stderr.contains("the journal is damaged")
   })
 }

@@ -11,6 +11,10 @@ import server/wal
 
 const log_name = "journal"
 
+// A log that has lost its end looks like one that a crash cut off, and would quietly give older
+// offsets. So this file has the number of a session that's known to be committed.
+const marker_name = "last-commit"
+
 pub type Failure =
   | no_journal
   | session_open
@@ -40,6 +44,23 @@ fn replay(edit state: Ledger, record: [u8]) -> Bool {
   true
 }
 
+// Returns the number in the marker, or 0 if there's no marker.
+fn read_marker(folder: Path) -> Int fails Failure {
+  text = io.read("{folder}/{marker_name}") catch e {
+    if e.reason is :missing { return 0 }
+    fail Failure.disk("{e}")
+  }
+
+  if text.trim().to_int() is some(number) and number >= 1 { return number }
+  fail Failure.damaged("{marker_name} doesn't hold a session's number")
+}
+
+fn check_marker(state: Ledger, marked: Int) fails Failure {
+  if marked > 0 and state.sessions.get(marked - 1)?.outcome is not some(:committed(_)) {
+    fail Failure.damaged("session {marked} was committed, but that record is gone")
+  }
+}
+
 // Readers share this lock, and a session takes it for each write. So a reader never sees a commit
 // that the disk may yet refuse.
 fn lock(folder: Path, shared: Bool = false) -> io.Lock fails Failure {
@@ -53,11 +74,17 @@ fn lock(folder: Path, shared: Bool = false) -> io.Lock fails Failure {
 pub fn read(folder: Path) -> Ledger fails Failure {
   var state = Ledger.new()
   _lock = lock(folder, shared: true)
+  marked = read_marker(folder)
   wal.read(folder, log_name, record => replay(edit state, record)) catch e {
-    fail if e.cause is :missing { Failure.no_journal } else { failure_of(e) }
+    if e.cause is not :missing { fail failure_of(e) }
+    if marked == 0 { fail Failure.no_journal }
   }
 
-  sync_log(folder) catch e { fail Failure.disk("{e}") }
+  check_marker(state, marked)
+  if state.sessions[marked..].any(session => session.outcome is :committed(_)) {
+    sync_log(folder) catch e { fail Failure.disk("{e}") }
+  }
+
   state.abandon()
   state
 }
@@ -82,10 +109,12 @@ pub fn begin(take folder: Path, technician: Str) -> Calibration fails Failure {
   io.make_folders(folder) catch e { fail Failure.disk("{e}") }
   var state = Ledger.new()
   _lock = lock(folder)
+  marked = read_marker(folder)
   var log = wal.open_blocking(folder, log_name, record => replay(edit state, record)) catch e {
     fail if e.cause is :busy { Failure.session_open } else { failure_of(e) }
   }
 
+  check_marker(state, marked)
   save(edit log, edit state, :begin(technician)) catch e { fail failure_of(e) }
   Calibration { number: state.sessions.size + 1, state, folder, log }
 }
@@ -122,7 +151,7 @@ pub fn Calibration.commit(take self) fails Failure {
     any wal.BlockingLog.append(_, record) returned _ { holds(record, :commit) }
   }
 
-  Calibration { folder, log, state, .. } = take self
+  Calibration { number, folder, log, state } = take self
   var open_log = take log, committed = take state
   _lock = lock(folder)
   save(edit open_log, edit committed, :commit) catch e {
@@ -131,6 +160,11 @@ pub fn Calibration.commit(take self) fails Failure {
     } else {
       Failure.commit_unknown(e.operator_message())
     }
+  }
+
+  // The session is committed whether or not this works, and the old marker is still true.
+  io.save("{folder}/{marker_name}", "{number}\n") catch e {
+    Log.line("the commit is saved, but {marker_name} wasn't updated: {e}")
   }
 }
 
