@@ -12,13 +12,17 @@ Options is cli.Cli { cell as "CELL", command as "COMMAND" }
 type Command =
   | session(technician: Technician)  // calibrate, by the lines on standard input
   | show(frame: Text?)               // print the offsets, or one frame's with its limits
+  | history(frame: Text)             // print every edit of a frame
 
-type Technician = Text where not it.is_blank(), "can't be blank"
+type Technician = Text
+  where not it.is_blank(), "can't be blank",
+    not it.chars.any(c => c.is_unsafe_to_print() or c == '\n'), "can't have control characters"
 
 fn run(cell: Path, command: Command) -> u8 {
   report = match command {
     :session(technician) => return if console.calibrate(cell, technician) { 0 } else { 1 }
     :show(frame) => reports.show(journal.read(cell), frame)
+    :history(frame) => reports.history(journal.read(cell), frame)
   }
 
   io.write_stdout(report)

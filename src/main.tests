@@ -1,4 +1,5 @@
 // These tests run the real main on a simulated machine.
+import time
 import server/scenarios {
   CommandResult, HostProcess, becomes_true, check_all_or_nothing, check_concurrent, power_loss,
   run_command, set_disk_fault, start_command, read_file_bytes, remove_file, write_file,
@@ -139,9 +140,9 @@ test "a wrong folder, frame or technician is an error" with scenarios {
   with_cell(() => {
     expect run_command("cel show")
       == CommandResult { exit_code: 3, stderr: "offsets: that folder has no journal\n" }
-    expect run_command("cell show vice")
+    expect run_command("cell {each("show", "history")} vice")
       == CommandResult { exit_code: 1, stderr: "offsets: there's no frame named vice\n" }
-    expect run_command("cell session ' '").exit_code == 2
+    expect run_command("cell session '{each(" ", "a\nb", "a\u{1b}b")}'").exit_code == 2
   })
 }
 
@@ -273,5 +274,31 @@ test "a deleted log isn't taken for a new cell" with scenarios {
     for name in ["cell/journal.0", "cell/journal.1"] { remove_file(name) }
     expect run_command("cell show").stderr.contains("the journal is damaged")
     expect calibrate(first_session).stderr.contains("the journal is damaged")
+  })
+}
+
+test "history has the corrections of committed and discarded sessions" with scenarios {
+  with_cell(() => {
+    expect calibrate("jog vise x=1\ncancel").exit_code == 1
+    _ = session_under_way()
+    power_loss()
+    expect calibrate("jog vise x=-2\njog vise x=99\ncommit anyway").exit_code == 0
+
+    // The times are left out here, and checked in reports.tests.
+    lines = output_of("history vise")
+      .lines()
+      .map(line => line.words().filter(word => time.parse(word) is none).join(" "))
+    expect lines.join("\n") == """
+      session 1 by ann, committed at
+      add x=500.000:495.000..505.000 rz=90.000:88.000..92.000
+      result x=500.000 y=0.000 z=0.000 rx=0.000 ry=0.000 rz=90.000
+      session 2 by ann, canceled, so not applied
+      jog x=1.000
+      session 3 by bob, unfinished, so not applied
+      jog x=0.250 rz=-1.000
+      session 4 by ann, committed at
+      jog x=-2.000
+      result x=498.000 y=0.000 z=0.000 rx=0.000 ry=0.000 rz=90.000
+      """
   })
 }

@@ -3,8 +3,8 @@ pub module
 
 import io
 import journal/journal { Calibration }
-import model/frames { Axis, Offset }
 import model/ledger { Edit, Refusal }
+import ./reports
 import ./requests { Mistake }
 
 type Decision = commit | cancel(reason: Text)
@@ -59,7 +59,7 @@ fn answer(edit session: Calibration, line: [u8], has_rejection: Bool) -> Decisio
   match try requests.parse(line) {
     :change(wanted) => {
       frame = session.record(wanted) catch Refusal(refusal) { fail explain(wanted, refusal) }
-      Console.print("{wanted.frame} {describe(frame.offset)}")
+      Console.print("{wanted.frame} {reports.describe(frame.offset)}")
       none
     }
     // A script or a paste doesn't stop at a rejection, and would commit the rest without it.
@@ -81,8 +81,4 @@ fn explain(wanted: Edit, refusal: Refusal) -> Mistake {
   }
 
   Mistake { message }
-}
-
-fn describe(offset: Offset) -> Text {
-  Axis.all.map(axis => "{axis.name}={offset.on(axis)}").join(" ")
 }

@@ -1,9 +1,9 @@
-// Lays out the tables that the commands print.
+// Lays out what the commands print.
 pub module
 
 import unicode
 import model/frames { Axis, Offset }
-import model/ledger { Ledger }
+import model/ledger { Change, Ledger, Outcome }
 
 pub data UnknownFrame { name: Text }
 
@@ -20,6 +20,60 @@ pub fn show(state: Ledger, only: Text?) -> Text fails UnknownFrame {
   }
 
   lay_out(rows)
+}
+
+// Lists every edit of a frame by session, including the sessions that were discarded.
+pub fn history(state: Ledger, name: Str) -> Text fails UnknownFrame {
+  var report = ""
+  for index, session in state.sessions {
+    steps = session.steps.filter(step => step.made.frame == name)
+    last = steps.last() else continue
+    report.add("session {index + 1} by {session.technician}, {describe_outcome(session.outcome)}\n")
+    for step in steps {
+      report.add("  {step.at} {describe_change(step.made.change)}\n")
+    }
+
+    if session.outcome is :committed(_) { report.add("  result {describe(last.offset)}\n") }
+  }
+
+  if report.is_empty() { fail UnknownFrame { name } }
+  report
+}
+
+internal fn describe(offset: Offset) -> Text {
+  Axis.all.map(axis => "{axis.name}={offset.on(axis)}").join(" ")
+}
+
+fn describe_outcome(outcome: Outcome) -> Text {
+  match outcome {
+    :committed(at) => "committed at {at}"
+    :canceled => "canceled, so not applied"
+    :unfinished => "unfinished, so not applied"
+  }
+}
+
+// Words a change as it's typed, without the frame's name or the axes that it leaves at 0.
+fn describe_change(change: Change) -> Text {
+  match change {
+    :add(offset, limits) => {
+      var text = "add"
+      for axis in Axis.all {
+        (low, high) = (limits.low.on(axis), limits.high.on(axis))
+        if low != 0 or high != 0 { text.add(" {axis.name}={offset.on(axis)}:{low}..{high}") }
+      }
+
+      text
+    }
+    :jog(correction) => {
+      var text = "jog"
+      for axis in Axis.all {
+        if correction.on(axis) != 0 { text.add(" {axis.name}={correction.on(axis)}") }
+      }
+
+      text
+    }
+    :limit(axis, low, high) => "limit {axis.name}={low}..{high}"
+  }
 }
 
 fn heading(labels: [Text]) -> List<Text> { copy labels + Axis.all.map(axis => "{axis.name}") }
