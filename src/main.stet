@@ -2,7 +2,9 @@ import cli
 import io
 import system
 import journal/journal
+import model/ledger { Ledger }
 import technician/console
+import technician/points { Point }
 import technician/reports
 
 // Keeps a robot cell's frame offsets, in a journal in the folder CELL.
@@ -13,6 +15,8 @@ type Command =
   | session(technician: Technician)  // calibrate, by the lines on standard input
   | show(frame: Text?)               // print the offsets, or one frame's with its limits
   | history(frame: Text)             // print every edit of a frame
+  // print what changed between two dates, times or session numbers
+  | compare(from: Point, to: Point)
 
 type Technician = Text
   where not it.is_blank(), "can't be blank",
@@ -23,10 +27,19 @@ fn run(cell: Path, command: Command) -> u8 {
     :session(technician) => return if console.calibrate(cell, technician) { 0 } else { 1 }
     :show(frame) => reports.show(journal.read(cell), frame)
     :history(frame) => reports.history(journal.read(cell), frame)
+    :compare(from, to) => compare(journal.read(cell), from, to)
   }
 
   io.write_stdout(report)
   0
+}
+
+fn compare(state: Ledger, from: Point, to: Point) -> Text {
+  for point in [from, to] {
+    if point.clock_warning(state) is some(warning) { io.print_error("offsets: {warning}") }
+  }
+
+  reports.compare(state, from, to)
 }
 
 fn report_error(exit_code: u8, message: Str) -> u8 {
@@ -38,6 +51,7 @@ fn main() -> u8 {
   run(options.cell.path(), options.command) catch e {
     match e {
       reports.UnknownFrame(frame) => report_error(1, "there's no frame named {frame.name}")
+      points.UnknownSession(session) => report_error(1, "there's no session {session.number}")
       journal.Failure(failure) =>
         report_error(if failure is :commit_unknown(_) { 4 } else { 3 }, "{failure}")
       io.Error(reason) => report_error(3, "{reason}")

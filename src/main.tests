@@ -1,8 +1,8 @@
 // These tests run the real main on a simulated machine.
 import time
 import server/scenarios {
-  CommandResult, HostProcess, becomes_true, check_all_or_nothing, check_concurrent, power_loss,
-  run_command, set_disk_fault, start_command, read_file_bytes, remove_file, write_file,
+  CommandResult, HostProcess, becomes_true, check_all_or_nothing, check_concurrent, move_clock,
+  power_loss, run_command, set_disk_fault, start_command, read_file_bytes, remove_file, write_file,
 }
 
 const opened = "is open: add, jog or limit frames, then commit or cancel\n"
@@ -300,5 +300,22 @@ test "history has the corrections of committed and discarded sessions" with scen
       jog x=-2.000
       result x=498.000 y=0.000 z=0.000 rx=0.000 ry=0.000 rz=90.000
       """
+  })
+}
+
+test "compare goes by the dates of the commits" with scenarios {
+  with_cell(() => {
+    today = time.date(Clock.now())
+    move_clock(48h)
+    expect calibrate("{two_jogs}commit\n").exit_code == 0
+    expect output_of("compare {today} 1") == "no offset differs\n"
+    expect output_of("compare {today} 9999-12-31").contains("vise     change        0.250")
+    expect run_command("cell compare 1 3")
+      == CommandResult { exit_code: 1, stderr: "offsets: there's no session 3\n" }
+    expect run_command("cell compare 2027-02-30 1").exit_code == 2
+
+    move_clock(-96h)
+    expect calibrate("jog vise x=1\ncommit\n").exit_code == 0
+    expect run_command("cell compare {today} 3").stderr.contains("the clock was set back")
   })
 }

@@ -167,3 +167,49 @@ fn Ledger.close(edit self, outcome: Outcome) {
 
   @sessions.push(Session { technician, began, steps, outcome })
 }
+
+// Returns how many sessions count as over by this time: all those before the first later commit.
+// Sessions build on each other, so none is taken out of turn, even if the clock was set back.
+pub fn Ledger.sessions_by(self, time: Moment) -> Size {
+  claim result <= @sessions.size
+  claim every session in @sessions[..result] {
+    if session.outcome is :committed(at) { at <= time }
+  }
+
+  claim result == @sessions.size or (@sessions[result].outcome is :committed(at) and at > time)
+
+  @sessions.find_where(session => session.outcome is :committed(at) and at > time)
+    else @sessions.size
+}
+
+// Returns the offsets as they were when this many sessions had ended.
+pub fn Ledger.offsets_after(self, count: Size) -> Map<Text, Offset> {
+  require count <= @sessions.size
+
+  claim every name: Text { result.get(name) == last_committed(@sessions[..count], name) }
+
+  var offsets = Map<Text, Offset>()
+  for index, session in @sessions[..count] {
+    invariant every name: Text {
+      offsets.get(name) == last_committed(@sessions[..index], name)
+    }
+
+    if session.outcome is :committed(_) { record_offsets(edit offsets, session.steps) }
+  }
+
+  offsets
+}
+
+fn record_offsets(edit offsets: Map<Text, Offset>, steps: [Step]) {
+  claim every name: Text {
+    offsets.get(name) == (last_recorded(steps, name) else (old offsets).get(name))
+  }
+
+  for index, step in steps {
+    invariant every name: Text {
+      offsets.get(name) == (last_recorded(steps[..index], name) else (old offsets).get(name))
+    }
+
+    offsets[step.made.frame] = step.offset
+  }
+}

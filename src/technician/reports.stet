@@ -4,6 +4,7 @@ pub module
 import unicode
 import model/frames { Axis, Offset }
 import model/ledger { Change, Ledger, Outcome }
+import ./points { Point }
 
 pub data UnknownFrame { name: Text }
 
@@ -38,6 +39,23 @@ pub fn history(state: Ledger, name: Str) -> Text fails UnknownFrame {
 
   if report.is_empty() { fail UnknownFrame { name } }
   report
+}
+
+// Lists each frame whose offset differs between two points, and by how much.
+pub fn compare(state: Ledger, first: Point, second: Point) -> Text fails points.UnknownSession {
+  before = state.offsets_after(first.session_count(state))
+  after = state.offsets_after(second.session_count(state))
+  var rows = [heading(["frame", "at"])].list()
+  for name in state.frames.keys().sorted() {
+    if before.get(name) == after.get(name) { continue }
+    rows.push(row_or_dashes([name, "{first}"], before.get(name)))
+    rows.push(row_or_dashes([name, "{second}"], after.get(name)))
+    if before.get(name) is some(from) and after.get(name) is some(to) {
+      rows.push([name, "change"].list() + Axis.all.map(axis => "{to.on(axis) - from.on(axis)}"))
+    }
+  }
+
+  if rows.size == 1 { "no offset differs\n" } else { lay_out(rows) }
 }
 
 internal fn describe(offset: Offset) -> Text {
@@ -80,6 +98,15 @@ fn heading(labels: [Text]) -> List<Text> { copy labels + Axis.all.map(axis => "{
 
 fn row(labels: [Text], offset: Offset) -> List<Text> {
   copy labels + Axis.all.map(axis => "{offset.on(axis)}")
+}
+
+// A frame that hadn't been added yet has no offset.
+fn row_or_dashes(labels: [Text], offset: Offset?) -> List<Text> {
+  if offset is some(known) {
+    row(labels, known)
+  } else {
+    copy labels + Axis.all.map(_ => Text("-"))
+  }
 }
 
 // The first row is the heading. Each row has its labels, and then a number for each axis.

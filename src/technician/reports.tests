@@ -60,3 +60,50 @@ test "a frame that was never committed has a history, but no offset" {
   expect history(state, "clamp").starts_with("session 2 by ann, canceled")
   expect show(state, "clamp") fails UnknownFrame { name: "clamp" }
 }
+
+fn compared(script: Str, first: Str, second: Str) -> Text {
+  compare(
+    ledger_of(script),
+    Point.read(first) else panic("a point"),
+    Point.read(second) else panic("a point"),
+  )
+}
+
+test "a comparison has the frames that moved or were added" {
+  expect compared(three_days, "2027-01-04", "2027-01-06") == """
+    frame    at               x      y        z     rx     ry     rz
+    gripper  2027-01-04       -      -        -      -      -      -
+    gripper  2027-01-06   0.000  0.000  120.000  0.000  0.000  0.000
+    vise     2027-01-04   0.000  0.000    0.000  0.000  0.000  0.000
+    vise     2027-01-06  -1.500  0.000    0.000  0.000  0.000  0.125
+    vise     change      -1.500  0.000    0.000  0.000  0.000  0.125
+
+    """
+
+  expect compared(three_days, "3", "1")
+    .ends_with("change   1.500  0.000    0.000  0.000  0.000  -0.125\n")
+}
+
+test "a session counts from the moment of its commit" {
+  (point, session) = each(
+    ("0000-01-01", "0"),
+    ("2027-01-03", "0"),
+    ("2027-01-04", "1"),
+    ("2027-01-05", "1"),
+    ("2027-01-05T23:59:59.999999Z", "1"),
+    ("2027-01-06T00:00:00Z", "3"),
+    ("2027-01-05T19:00:00-05:00", "3"),
+    ("9999-12-31", "3"),
+  )
+
+  expect compared(three_days, point, session) == "no offset differs\n"
+}
+
+test "a clock that was set back is warned of, and no session is taken out of turn" {
+  script = three_days
+    + "\n1970-01-01T00:00:00Z begin\n1970-01-01T00:00:01Z jog table z=1\n1970-01-01T00:00:02Z commit"
+  expect compared(script, "2027-01-04", "1") == "no offset differs\n"
+  expect compared(script, "2027-01-06", "4") == "no offset differs\n"
+  expect Point.read("2027-01-04")?.clock_warning(ledger_of(script)) is not none
+  expect Point.read("2027-01-06")?.clock_warning(ledger_of(script)) is none
+}
