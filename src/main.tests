@@ -319,3 +319,70 @@ test "compare goes by the dates of the commits" with scenarios {
     expect run_command("cell compare {today} 3").stderr.contains("the clock was set back")
   })
 }
+
+// A plain model of the spec, in whole millimeters and degrees. Two frames start at 0, and each axis
+// may go from -3 to 4.
+type Part = fixture | tool
+type Nudge = Int where -4 <= it <= 4
+type Direction = x | y | z | rx | ry | rz
+data Jog { part: Part, direction: Direction, amount: Nudge }
+type Ending = commit | cancel | end_of_input | killed | power_cut
+data Shift { jogs: List<Jog>, ending: Ending } where jogs.size <= 8
+type Shifts = List<Shift> where it.size <= 6
+
+fn position(jogs: [Jog], part: Part, direction: Direction) -> Int {
+  jogs.filter(jog => jog.part == part and jog.direction == direction).sum(jog => jog.amount)
+}
+
+fn modeled_rows(jogs: [Jog]) -> List<Text> {
+  Part.all.map(part => {
+    numbers = Direction.all.map(direction => "{position(jogs, part, direction)}.000")
+    "{part.name} {numbers.join(" ")}"
+  })
+}
+
+fn shown_rows() -> List<Text> {
+  output_of("show").lines()[1..].map(line => line.words().list().join(" "))
+}
+
+test "any run of sessions and restarts matches a plain model" (shifts: Shifts) with scenarios {
+  with_empty_disk(() => {
+    axes = Direction.all.map(direction => "{direction.name}=0:-3..4").join(" ")
+    expect calibrate("add fixture {axes}\nadd tool {axes}\ncommit").exit_code == 0
+    var committed = List<Jog>()
+    for shift in shifts {
+      var accepted = copy committed, rejections = ""
+      process = start_command("cell session bob")
+      for index, jog in shift.jogs {
+        process.type_text("jog {jog.part.name} {jog.direction.name}={jog.amount}\n")
+        reached = position(accepted, jog.part, jog.direction) + jog.amount
+        if -3 <= reached <= 4 {
+          accepted.push(jog)
+        } else {
+          rejections.add("line {index + 1} is rejected: {jog.part.name} axis {jog.direction.name} ")
+          rejections.add("would be {reached}.000, outside -3.000..4.000\n")
+        }
+      }
+
+      answers = 1 + accepted.size - committed.size
+      expect becomes_true(
+        1s,
+        () => process.stdout().lines().size == answers and process.stderr() == rejections,
+      )
+      match shift.ending {
+        :commit => process.type_text("commit anyway\n")
+        :cancel => process.type_text("cancel\n")
+        :end_of_input => process.close_input()
+        :killed => process.signal(:kill)
+        :power_cut => power_loss()
+      }
+
+      expect (process.wait_for_exit(1s) == 0) == (shift.ending is :commit)
+      if shift.ending is :commit { committed = accepted }
+      expect shown_rows() == modeled_rows(committed)
+    }
+
+    power_loss()
+    expect shown_rows() == modeled_rows(committed)
+  })
+}
