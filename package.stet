@@ -7,3 +7,4 @@ folder src/technician trusted
 // All that this program may access.
 limits src/main.stet
   may edit $1
+  only src/journal/ may use files except files.read

@@ -386,3 +386,18 @@ test "any run of sessions and restarts matches a plain model" (shifts: Shifts) w
     expect shown_rows() == modeled_rows(committed)
   })
 }
+
+test "a commit that the disk refuses isn't reported as done" with scenarios {
+  with_cell(() => {
+    process = session_under_way()
+    set_disk_fault(:error)
+    process.type_text("commit\n")
+    expect process.wait_for_exit(1m) == 4
+    expect process.stderr().contains("the session may or may not be committed")
+    set_disk_fault(:ok)
+    shown = output_of("show")
+    expect shown == first_offsets or shown == jogged_offsets
+    power_loss()
+    expect output_of("show") == shown
+  })
+}
