@@ -16,3 +16,22 @@
 4. Only one session is open at a time.
 5. A restart gives exactly the offsets that were in memory when the last session committed.
 6. Every accepted correction stays in its frame's history, even if its session was discarded.
+
+## Other rules that a user would notice
+- `show`, `history` and `compare` work while a session is open, and see only committed offsets.
+  `history` calls that session "unfinished", as it does one that a crash cut off.
+- Offsets that were shown as committed are never taken back by a power cut.
+- A second session is refused at once. It doesn't wait for the first.
+- Every session takes the next number, even one that's discarded. In `compare`, 0 is the empty cell.
+- One run is one session. Lines after its `commit` or `cancel` aren't read.
+- Blank lines and lines that start with `#` are skipped.
+- A rejected line isn't journaled. A jog on several axes is rejected whole, and names the first axis
+  that's out, in the order x, y, z, rx, ry, rz.
+- Limits include their ends, and apply after each correction, not just at the commit.
+- A number with more than three decimal places is rejected, never rounded. So is one beyond a
+  trillion either way.
+- A frame's name is one word with no `=`, and its case matters. Frames can't be removed or renamed.
+- If an edit can't be journaled, its session is discarded.
+- A session counts from the time of its commit. If the clock was set back, a date stops at the first
+  commit that's stamped later, and `compare` warns if that leaves out one that's stamped earlier.
+- `compare` lists only offsets that differ. Changes to limits are in `history`.
