@@ -102,6 +102,13 @@ pub fn Ledger.preview(self, wanted: Edit) -> Frame fails Refusal {
       and @working_frame(wanted.frame) is some(frame) {
     succeeds == (frame.jogged(correction) returns _)
       and if succeeds { result == frame.jogged(correction) }
+      and if fails Refusal(refusal) {
+        refusal is :out_of_limits(breach)
+          and not frame.limits.allow(
+            breach.axis,
+            frame.offset.on(breach.axis) + correction.on(breach.axis),
+          )
+      }
   }
 
   if not @is_open() { fail Refusal.no_session }
