@@ -69,13 +69,23 @@ pub type Frame { pub readonly offset: Offset, pub readonly limits: Limits }
 
 pub Frame is Equal
 
+// A breach has the first axis that's out, with the value and the limits that it would have had.
+pub spec fn Breach.describes(self, offset: Offset, correction: Offset, limits: Limits) -> Bool {
+  @value == offset.on(@axis) + correction.on(@axis)
+    and @low == limits.low.on(@axis)
+    and @high == limits.high.on(@axis)
+    and not (@low <= @value <= @high)
+    and every axis: Axis {
+      if Int(axis) < Int(@axis) {
+        limits.low.on(axis) <= offset.on(axis) + correction.on(axis) <= limits.high.on(axis)
+      }
+    }
+}
+
 // Fails with the first axis that the correction would take outside the limits.
 fn check_limits(offset: Offset, correction: Offset, limits: Limits) {
   claim succeeds == every axis: Axis { limits.allow(axis, offset.on(axis) + correction.on(axis)) }
-  claim if fails Breach(breach) {
-    breach.value == offset.on(breach.axis) + correction.on(breach.axis)
-      and not limits.allow(breach.axis, breach.value)
-  }
+  claim if fails Breach(breach) { breach.describes(offset, correction, limits) }
 
   for axis in Axis.all {
     value = offset.on(axis) + correction.on(axis)
@@ -86,7 +96,11 @@ fn check_limits(offset: Offset, correction: Offset, limits: Limits) {
 }
 
 pub fn Frame.new(offset: Offset, limits: Limits) -> Frame fails Breach {
-  claim succeeds == every axis: Axis { limits.allow(axis, offset.on(axis)) }
+  claim succeeds == every axis: Axis {
+    limits.low.on(axis) <= offset.on(axis) <= limits.high.on(axis)
+  }
+
+  claim if fails Breach(breach) { breach.describes(offset, Offset {}, limits) }
   claim if succeeds { result.offset == offset and result.limits == limits }
 
   check_limits(offset, Offset {}, limits)
@@ -99,10 +113,7 @@ pub fn Frame.jogged(self, correction: Offset) -> Frame fails Breach {
     @limits.low.on(axis) <= @offset.on(axis) + correction.on(axis) <= @limits.high.on(axis)
   }
 
-  claim if fails Breach(breach) {
-    breach.value == @offset.on(breach.axis) + correction.on(breach.axis)
-      and not (@limits.low.on(breach.axis) <= breach.value <= @limits.high.on(breach.axis))
-  }
+  claim if fails Breach(breach) { breach.describes(@offset, correction, @limits) }
 
   // Otherwise each axis moves by exactly its correction.
   claim if succeeds {
@@ -126,7 +137,23 @@ pub fn Frame.jogged(self, correction: Offset) -> Frame fails Breach {
 
 // Returns the frame with new limits on one axis, which have to include its present value.
 pub fn Frame.limited(self, axis: Axis, low: Component, high: Component) -> Frame fails Breach {
-  claim if succeeds { result.offset == @offset }
+  claim succeeds == (low <= @offset.on(axis) <= high)
+  claim if fails Breach(breach) {
+    breach == Breach { axis, value: @offset.on(axis), low, high }
+  }
+
+  // That axis gets exactly these limits. The offset and the other axes' limits stay as they were.
+  claim if succeeds {
+    result.offset == @offset
+      and result.limits.low.on(axis) == low
+      and result.limits.high.on(axis) == high
+      and every other: Axis {
+        if other != axis {
+          result.limits.low.on(other) == @limits.low.on(other)
+            and result.limits.high.on(other) == @limits.high.on(other)
+        }
+      }
+  }
 
   var limits = @limits
   limits.set(axis, low, high)

@@ -40,3 +40,12 @@ test "new limits have to include the present offset" {
   expect frame.limited(:x, -2, 2) fails Breach { axis: :x, .. }
   expect frame.limited(:x, 4, 2) fails Breach { axis: :x, .. }
 }
+
+test "new limits on one axis leave the other axes' alone" {
+  axis = each(Axis.all)
+  limits = centered(5).limited(axis, -1, 2).limits
+  for other in Axis.all {
+    expect limits.low.on(other) == if other == axis { -1 } else { -5 }
+    expect limits.high.on(other) == if other == axis { 2 } else { 5 }
+  }
+}

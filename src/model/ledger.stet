@@ -96,18 +96,42 @@ fn changed(frame: Frame?, change: Change) -> Frame fails Refusal {
 
 // Returns the frame that an edit would give, or fails as `apply` would. It changes nothing.
 pub fn Ledger.preview(self, wanted: Edit) -> Frame fails Refusal {
+  spec before = @working_frame(wanted.frame)
+
+  // Only an add makes a frame, and it never replaces one.
+  claim if not @is_open() {
+    fails Refusal.no_session
+  } else if wanted.change is :add(_, _) {
+    if before is not none { fails Refusal.name_taken }
+  } else {
+    if before is none { fails Refusal.unknown_frame }
+  }
+
+  // A new frame has the offset and the limits that were asked for, and only those can stop it.
+  claim if @is_open() and wanted.change is :add(offset, limits) and before is none {
+    succeeds == (Frame.new(offset, limits) returns _)
+      and if succeeds { result.offset == offset and result.limits == limits }
+      and if fails Refusal(refusal) {
+        refusal is :out_of_limits(breach) and breach.describes(offset, Offset {}, limits)
+      }
+  }
+
   // A correction builds on the session's earlier ones, and only a limit can stop it.
-  claim if @is_open()
-      and wanted.change is :jog(correction)
-      and @working_frame(wanted.frame) is some(frame) {
+  claim if @is_open() and wanted.change is :jog(correction) and before is some(frame) {
     succeeds == (frame.jogged(correction) returns _)
       and if succeeds { result == frame.jogged(correction) }
       and if fails Refusal(refusal) {
         refusal is :out_of_limits(breach)
-          and not frame.limits.allow(
-            breach.axis,
-            frame.offset.on(breach.axis) + correction.on(breach.axis),
-          )
+          and breach.describes(frame.offset, correction, frame.limits)
+      }
+  }
+
+  // New limits are refused only if they leave out the offset that the session has reached.
+  claim if @is_open() and wanted.change is :limit(axis, low, high) and before is some(frame) {
+    succeeds == (low <= frame.offset.on(axis) <= high)
+      and if succeeds { result == frame.limited(axis, low, high) }
+      and if fails Refusal(refusal) {
+        refusal == :out_of_limits(Breach { axis, value: frame.offset.on(axis), low, high })
       }
   }
 
