@@ -33,8 +33,8 @@ test "a replay gives what was in memory at the commit" {
 test "a canceled session is journaled, and not applied" {
   begin_with([add_vise]).cancel()
   expect vise_x() is none
-  expect read("cell").sessions.map(session => (session.outcome, session.steps.size))
-    == [(:canceled, 1)]
+  expect read("cell").sessions.map(session => (session.outcome is :canceled(_), session.steps.size))
+    == [(true, 1)]
 }
 
 test "a reader doesn't see an open session's edits" {

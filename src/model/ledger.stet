@@ -26,7 +26,7 @@ pub type Refusal = no_session | unknown_frame | name_taken | out_of_limits(Breac
 // An edit that was accepted, with the offset that it gave its frame.
 pub data Step { at: Moment, made: Edit, offset: Offset }
 
-pub type Outcome = committed(at: Moment) | canceled | unfinished
+pub type Outcome = committed(at: Moment) | canceled(at: Moment) | unfinished
 
 pub data Session { technician: Text, began: Moment, steps: List<Step>, outcome: Outcome }
 
@@ -68,8 +68,36 @@ spec fn last_committed(sessions: [Session], name: Str) -> Offset? {
   last_committed(sessions[..sessions.size - 1], name)
 }
 
+// The journal that this history stands for: each session's begin, its edits, and then its commit or
+// cancel if it had one.
+pub spec fn Ledger.entries(self) -> [Entry] {
+  draft = @draft else return ended_entries(@sessions)
+  ended_entries(@sessions) + session_entries(draft.technician, draft.began, draft.steps)
+}
+
+spec fn ended_entries(sessions: [Session]) -> [Entry] {
+  last = sessions.last() else return []
+  ended_entries(sessions[..sessions.size - 1])
+    + session_entries(last.technician, last.began, last.steps)
+    + ending_entries(last.outcome)
+}
+
+spec fn session_entries(technician: Text, began: Moment, steps: [Step]) -> [Entry] {
+  last = steps.last() else return [Entry { at: began, event: :begin(technician) }]
+  session_entries(technician, began, steps[..steps.size - 1])
+    + [Entry { at: last.at, event: :change(last.made) }]
+}
+
+spec fn ending_entries(outcome: Outcome) -> [Entry] {
+  match outcome {
+    :committed(at) => [Entry { at, event: :commit }]
+    :canceled(at) => [Entry { at, event: :cancel }]
+    :unfinished => []
+  }
+}
+
 pub fn Ledger.new() -> Ledger {
-  claim result.frames.is_empty() and not result.is_open()
+  claim result.frames.is_empty() and not result.is_open() and result.entries().is_empty()
 
   Ledger {}
 }
@@ -144,6 +172,9 @@ pub fn Ledger.apply(edit self, entry: Entry) fails Refusal {
   claim if fails { identical(self, old self) }
   claim if entry.event is not :commit { identical(@frames, old @frames) }
 
+  // The history keeps every entry that's accepted, in order, whatever becomes of its session.
+  claim if succeeds { @entries() == (old self).entries() + [entry] }
+
   // A commit applies all of the session, so the frames are exactly those that were in memory.
   claim if entry.event is :commit {
     succeeds == (old self).is_open()
@@ -179,13 +210,14 @@ pub fn Ledger.apply(edit self, entry: Entry) fails Refusal {
     }
     :commit | :cancel if not @is_open() => fail Refusal.no_session
     :commit => @close(:committed(entry.at))
-    :cancel => @close(:canceled)
+    :cancel => @close(:canceled(entry.at))
   }
 }
 
 // Discards the open session, if there is one, as a restart does.
 pub fn Ledger.abandon(edit self) {
   claim identical(@frames, old @frames) and not @is_open()
+  claim @entries() == (old self).entries()
 
   @close(:unfinished)
 }
@@ -197,6 +229,52 @@ fn Ledger.close(edit self, outcome: Outcome) {
   }
 
   @sessions.push(Session { technician, began, steps, outcome })
+}
+
+// A session's number, and the session with only the steps that it made to one frame.
+pub data Excerpt { number: Size, session: Session }
+
+// Returns a frame's history, oldest first.
+pub fn Ledger.history(self, name: Str) -> List<Excerpt> {
+  // No session that edited the frame is left out, even if it was discarded.
+  claim every index, session in @sessions {
+    if session.steps.any(step => step.made.frame == name) {
+      result.any(excerpt => excerpt.number == index + 1)
+    }
+  }
+
+  // Each comes once, with its own outcome and all of its edits of the frame.
+  claim every at in 1..result.size { result[at - 1].number < result[at].number }
+  claim every excerpt in result { is_excerpt(excerpt, @sessions, name) }
+
+  var excerpts = List<Excerpt>()
+  for index, session in @sessions {
+    invariant every earlier in 0..index {
+      if @sessions[earlier].steps.any(step => step.made.frame == name) {
+        excerpts.any(excerpt => excerpt.number == earlier + 1)
+      }
+    }
+
+    invariant every excerpt in excerpts {
+      excerpt.number <= index and is_excerpt(excerpt, @sessions, name)
+    }
+
+    invariant every at in 1..excerpts.size { excerpts[at - 1].number < excerpts[at].number }
+
+    steps = session.steps.filter(step => step.made.frame == name)
+    if steps.is_empty() { continue }
+    excerpts.push(Excerpt { number: index + 1, session: Session { ..session, steps } })
+  }
+
+  excerpts
+}
+
+spec fn is_excerpt(excerpt: Excerpt, sessions: [Session], name: Str) -> Bool {
+  sessions.get(excerpt.number - 1) is some(whole)
+    and excerpt.session.technician == whole.technician
+    and excerpt.session.outcome == whole.outcome
+    and excerpt.session.steps == whole.steps.filter(step => step.made.frame == name)
+    and not excerpt.session.steps.is_empty()
 }
 
 // Returns how many sessions count as over by this time: all those before the first later commit.

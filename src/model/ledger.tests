@@ -40,7 +40,7 @@ test "canceled and interrupted sessions change nothing, but are remembered" {
   committed = Outcome.committed(Moment.epoch())
   expect ledger.vise_x() == 4
   expect ledger.sessions.map(session => session.outcome)
-    == [committed, :canceled, :unfinished, committed]
+    == [committed, :canceled(Moment.epoch()), :unfinished, committed]
   expect ledger.sessions.all(session => session.steps.size == 1)
 }
 

@@ -3,7 +3,7 @@ pub module
 
 import unicode
 import model/frames { Axis, Offset }
-import model/ledger { Change, Ledger, Outcome }
+import model/ledger { Change, Excerpt, Ledger, Outcome }
 import ./points { Point }
 
 pub data UnknownFrame { name: Text }
@@ -25,19 +25,20 @@ pub fn show(state: Ledger, only: Text?) -> Text fails UnknownFrame {
 
 // Lists every edit of a frame by session, including the sessions that were discarded.
 pub fn history(state: Ledger, name: Str) -> Text fails UnknownFrame {
+  excerpts = state.history(name)
+  if excerpts.is_empty() { fail UnknownFrame { name } }
   var report = ""
-  for index, session in state.sessions {
-    steps = session.steps.filter(step => step.made.frame == name)
-    last = steps.last() else continue
-    report.add("session {index + 1} by {session.technician}, {describe_outcome(session.outcome)}\n")
-    for step in steps {
+  for Excerpt { number, session } in excerpts {
+    report.add("session {number} by {session.technician}, {describe_outcome(session.outcome)}\n")
+    for step in session.steps {
       report.add("  {step.at} {describe_change(step.made.change)}\n")
     }
 
-    if session.outcome is :committed(_) { report.add("  result {describe(last.offset)}\n") }
+    if session.outcome is :committed(_) and session.steps.last() is some(last) {
+      report.add("  result {describe(last.offset)}\n")
+    }
   }
 
-  if report.is_empty() { fail UnknownFrame { name } }
   report
 }
 
@@ -65,7 +66,7 @@ internal fn describe(offset: Offset) -> Text {
 fn describe_outcome(outcome: Outcome) -> Text {
   match outcome {
     :committed(at) => "committed at {at}"
-    :canceled => "canceled, so not applied"
+    :canceled(_) => "canceled, so not applied"
     :unfinished => "unfinished, so not applied"
   }
 }

@@ -107,3 +107,32 @@ test "a clock that was set back is warned of, and no session is taken out of tur
   expect Point.read("2027-01-04")?.clock_warning(ledger_of(script)) is not none
   expect Point.read("2027-01-06")?.clock_warning(ledger_of(script)) is none
 }
+
+// Types a change, and returns it as it reads back from the frame's history.
+fn as_listed(typed: Str) -> Event {
+  state = ledger_of("""
+    2027-01-04T08:00:00Z begin
+    2027-01-04T08:02:00Z {typed}
+    """)
+
+  words = history(state, "vise").lines()[1].words().list()
+  event_of("{words[1]} vise {words[2..].join(" ")}")
+}
+
+test "history leaves out no axis of an add, even if some of its numbers are 0" {
+  axis = each(Axis.all)
+  numbers =
+    each("0:0..3", "0:-3..0", "0:-0.001..0.001", "3:0..3", "-3:-3..0", "2:2..2", "-2:-3..-1")
+  typed = "add vise {axis.name}={numbers}"
+  expect as_listed(typed) == event_of(typed)
+}
+
+test "history words any jog so that it reads back the same" (correction: Offset) {
+  words = describe_change(:jog(correction)).words().list()
+  if correction == Offset {} {
+    expect words == ["jog"]
+  } else {
+    expect event_of("jog vise {words[1..].join(" ")}") is :change(made)
+      and made.change == :jog(correction)
+  }
+}
