@@ -2,8 +2,10 @@
 // and when the journal is replayed, so the two can't disagree.
 pub module
 
+part meaning
+
 import bytes { Bytes }
-import ./frames { Axis, Breach, Component, Frame, Limits, Offset }
+import ./frames { Amount, Axis, Breach, Component, Frame, Limits, Offset }
 
 pub type Change =
   | add(offset: Offset, limits: Limits)
@@ -52,6 +54,22 @@ pub type Ledger {
     }
   }
 
+  // The frames, limits included, follow from the entries alone, and so does a session's work.
+  claim every name: Text, axis: Axis {
+    setting_of(@frames.get(name), axis)
+      == committed_setting(entries_of(@sessions, @draft), name, axis)
+  }
+
+  claim if @draft is some(draft) {
+    every name: Text, axis: Axis {
+      setting_of(draft.frames.get(name) else @frames.get(name), axis)
+        == session_setting(entries_of(@sessions, @draft), name, axis)
+    }
+  }
+
+  claim if @draft is not none { ends_in_session(entries_of(@sessions, @draft)) }
+  claim is_replayable(entries_of(@sessions, @draft))
+
 spec fn offset_in(frames: Map<Text, Frame>, name: Str) -> Offset? { frames.get(name)?.offset }
 
 spec fn last_recorded(steps: [Step], name: Str) -> Offset? {
@@ -66,34 +84,6 @@ spec fn last_committed(sessions: [Session], name: Str) -> Offset? {
   }
 
   last_committed(sessions[..sessions.size - 1], name)
-}
-
-// The journal that this history stands for: each session's begin, its edits, and then its commit or
-// cancel if it had one.
-pub spec fn Ledger.entries(self) -> [Entry] {
-  draft = @draft else return ended_entries(@sessions)
-  ended_entries(@sessions) + session_entries(draft.technician, draft.began, draft.steps)
-}
-
-spec fn ended_entries(sessions: [Session]) -> [Entry] {
-  last = sessions.last() else return []
-  ended_entries(sessions[..sessions.size - 1])
-    + session_entries(last.technician, last.began, last.steps)
-    + ending_entries(last.outcome)
-}
-
-spec fn session_entries(technician: Text, began: Moment, steps: [Step]) -> [Entry] {
-  last = steps.last() else return [Entry { at: began, event: :begin(technician) }]
-  session_entries(technician, began, steps[..steps.size - 1])
-    + [Entry { at: last.at, event: :change(last.made) }]
-}
-
-spec fn ending_entries(outcome: Outcome) -> [Entry] {
-  match outcome {
-    :committed(at) => [Entry { at, event: :commit }]
-    :canceled(at) => [Entry { at, event: :cancel }]
-    :unfinished => []
-  }
 }
 
 pub fn Ledger.new() -> Ledger {
@@ -111,6 +101,17 @@ pub fn Ledger.working_frame(self, name: Str) -> Frame? {
 }
 
 fn changed(frame: Frame?, change: Change) -> Frame fails Refusal {
+  claim succeeds == every axis: Axis {
+    asked(setting_of(frame, axis), change, axis) is some(after)
+      and after.low <= after.value <= after.high
+  }
+
+  claim if succeeds {
+    every axis: Axis {
+      setting_of(result, axis) == asked(setting_of(frame, axis), change, axis)
+    }
+  }
+
   match (frame, change) {
     (none, :add(offset, limits)) => Frame.new(offset, limits)
     (none, _) => fail Refusal.unknown_frame
@@ -172,6 +173,11 @@ pub fn Ledger.apply(edit self, entry: Entry) fails Refusal {
   claim if fails { identical(self, old self) }
   claim if entry.event is not :commit { identical(@frames, old @frames) }
 
+  // Whether it's accepted depends only on the entries before it, so a replay decides as the session
+  // did.
+  claim succeeds == (old self).accepts(entry.event)
+  claim if succeeds { @is_open() == ends_in_session(@entries()) }
+
   // The history keeps every entry that's accepted, in order, whatever becomes of its session.
   claim if succeeds { @entries() == (old self).entries() + [entry] }
 
@@ -197,16 +203,20 @@ pub fn Ledger.apply(edit self, entry: Entry) fails Refusal {
       }
   }
 
+  spec before = @entries()
+  proof one_more(before, entry)
   match entry.event {
     :begin(technician) => {
       @abandon()
       @draft = Draft { technician, began: entry.at }
+      prove entries_of(@sessions, @draft) == before + [entry]
     }
     :change(made) => {
       frame = @preview(made)
       edit draft = @draft else fail Refusal.no_session
       draft.steps.push(Step { at: entry.at, made, offset: frame.offset })
       draft.frames[made.frame] = frame
+      prove entries_of(@sessions, @draft) == before + [entry]
     }
     :commit | :cancel if not @is_open() => fail Refusal.no_session
     :commit => @close(:committed(entry.at))
@@ -223,12 +233,32 @@ pub fn Ledger.abandon(edit self) {
 }
 
 fn Ledger.close(edit self, outcome: Outcome) {
+  claim not @is_open()
+  claim @entries()
+    == (old self).entries() + if (old self).is_open() { ending_entries(outcome) } else { [] }
+  claim if outcome is :committed(_) {
+    every name: Text { @frames.get(name) == (old self).working_frame(name) }
+  } else {
+    identical(@frames, old @frames)
+  }
+
+  spec before = @entries()
   Draft { technician, began, steps, frames } = @draft.take() else return
   if outcome is :committed(_) {
     for name, frame in frames { @frames[name] = frame }
+    prove every name: Text {
+      @frames.get(name) == (frames.get(name) else (old @frames).get(name))
+    }
+
+    prove every name: Text, axis: Axis {
+      setting_of(@frames.get(name), axis) == session_setting(before, name, axis)
+    }
   }
 
   @sessions.push(Session { technician, began, steps, outcome })
+  prove entries_of(@sessions, @draft) == before + ending_entries(outcome)
+  proof if outcome is :committed(at) { one_more(before, Entry { at, event: :commit }) }
+  proof if outcome is :canceled(at) { one_more(before, Entry { at, event: :cancel }) }
 }
 
 // A session's number, and the session with only the steps that it made to one frame.

@@ -1,0 +1,183 @@
+// What a journal means, worked out from its entries alone. Only claims use this.
+part of ledger
+
+// The journal that this history stands for: each session's begin, its edits, and then its commit or
+// cancel if it had one.
+pub spec fn Ledger.entries(self) -> [Entry] { entries_of(@sessions, @draft) }
+
+spec fn entries_of(sessions: [Session], open: Draft?) -> [Entry] {
+  draft = open else return ended_entries(sessions)
+  ended_entries(sessions) + session_entries(draft.technician, draft.began, draft.steps)
+}
+
+spec fn ended_entries(sessions: [Session]) -> [Entry] {
+  last = sessions.last() else return []
+  ended_entries(sessions[..sessions.size - 1])
+    + session_entries(last.technician, last.began, last.steps)
+    + ending_entries(last.outcome)
+}
+
+spec fn session_entries(technician: Text, began: Moment, steps: [Step]) -> [Entry] {
+  last = steps.last() else return [Entry { at: began, event: :begin(technician) }]
+  session_entries(technician, began, steps[..steps.size - 1])
+    + [Entry { at: last.at, event: :change(last.made) }]
+}
+
+spec fn ending_entries(outcome: Outcome) -> [Entry] {
+  match outcome {
+    :committed(at) => [Entry { at, event: :commit }]
+    :canceled(at) => [Entry { at, event: :cancel }]
+    :unfinished => []
+  }
+}
+
+// One axis of a frame.
+pub spec data Setting { value: Amount, low: Amount, high: Amount }
+
+pub spec fn setting_of(frame: Frame?, axis: Axis) -> Setting? {
+  known = try frame
+  Setting {
+    value: known.offset.on(axis),
+    low: known.limits.low.on(axis),
+    high: known.limits.high.on(axis),
+  }
+}
+
+// What a change asks an axis to become, or none if there's no such frame, or one to add exists.
+spec fn asked(before: Setting?, change: Change, axis: Axis) -> Setting? {
+  match (before, change) {
+    (none, :add(offset, limits)) => Setting {
+      value: offset.on(axis),
+      low: limits.low.on(axis),
+      high: limits.high.on(axis),
+    }
+    (some(known), :jog(correction)) => Setting { ..known, value: known.value + correction.on(axis) }
+    (some(known), :limit(named, low, high)) => if named == axis {
+      Setting { ..known, low, high }
+    } else {
+      known
+    }
+    else => none
+  }
+}
+
+// An axis as the journal's last commit left it.
+pub spec fn committed_setting(entries: [Entry], name: Str, axis: Axis) -> Setting? {
+  if entries.size == 0 { return none }
+  (earlier, last) = (entries[..entries.size - 1], entries[entries.size - 1])
+  if last.event is :commit {
+    session_setting(earlier, name, axis)
+  } else {
+    committed_setting(earlier, name, axis)
+  }
+}
+
+// An axis as the journal's last session has it.
+spec fn session_setting(entries: [Entry], name: Str, axis: Axis) -> Setting? {
+  if entries.size == 0 { return none }
+  (earlier, last) = (entries[..entries.size - 1], entries[entries.size - 1])
+  :change(made) = last.event else return committed_setting(earlier, name, axis)
+  before = session_setting(earlier, name, axis)
+  if made.frame == name { asked(before, made.change, axis) } else { before }
+}
+
+pub spec fn ends_in_session(entries: [Entry]) -> Bool {
+  entries.size > 0 and entries[entries.size - 1].event is :begin(_) | :change(_)
+}
+
+pub spec fn may_follow(entries: [Entry], event: Event) -> Bool {
+  match event {
+    :begin(_) => true
+    :commit | :cancel => ends_in_session(entries)
+    :change(made) => ends_in_session(entries) and every axis: Axis {
+      asked(session_setting(entries, made.frame, axis), made.change, axis) is some(after)
+        and after.low <= after.value <= after.high
+    }
+  }
+}
+
+pub spec fn Ledger.accepts(self, event: Event) -> Bool {
+  event is :begin(_) or (@is_open() and may_follow(@entries(), event))
+}
+
+// A replay accepts every entry.
+pub spec fn is_replayable(entries: [Entry]) -> Bool {
+  if entries.size == 0 { return true }
+  (earlier, last) = (entries[..entries.size - 1], entries[entries.size - 1])
+  is_replayable(earlier) and may_follow(earlier, last.event)
+}
+
+// A replay never refuses an entry that a session accepted.
+pub proof fn replay_accepts(live: Ledger, replayed: Ledger) {
+  spec count = replayed.entries().size
+
+  require count < live.entries().size, replayed.entries() == live.entries()[..count]
+  require replayed.is_open() == ends_in_session(replayed.entries())
+
+  claim replayed.accepts(live.entries()[count].event)
+
+  each_may_follow(live.entries(), count)
+}
+
+// A replay gives exactly the frames that were in memory at the last commit, limits included,
+// whatever was journaled after it.
+pub proof fn replay_gives_last_commit(at_commit: Ledger, replayed: Ledger, name: Text) {
+  spec count = at_commit.entries().size
+
+  require count <= replayed.entries().size, replayed.entries()[..count] == at_commit.entries()
+  require every at in count..replayed.entries().size { replayed.entries()[at].event is not :commit }
+
+  claim replayed.frames.get(name) == at_commit.frames.get(name)
+
+  prove every axis: Axis {
+    setting_of(replayed.frames.get(name), axis) == setting_of(at_commit.frames.get(name), axis)
+  } by {
+    only_commits_count(replayed.entries(), count, name, axis)
+  }
+
+  same_settings(replayed.frames.get(name), at_commit.frames.get(name))
+}
+
+proof fn each_may_follow(entries: [Entry], at: Int) {
+  require is_replayable(entries), 0 <= at < entries.size
+  claim may_follow(entries[..at], entries[at].event)
+}
+
+proof fn only_commits_count(entries: [Entry], count: Int, name: Str, axis: Axis) {
+  require 0 <= count <= entries.size
+  require every at in count..entries.size { entries[at].event is not :commit }
+  claim committed_setting(entries, name, axis) == committed_setting(entries[..count], name, axis)
+}
+
+proof fn same_settings(a: Frame?, b: Frame?) {
+  require every axis: Axis { setting_of(a, axis) == setting_of(b, axis) }
+  claim a == b
+}
+
+// What one more entry does.
+proof fn one_more(entries: [Entry], entry: Entry) {
+  spec longer = entries + [entry]
+  claim is_replayable(longer) == (is_replayable(entries) and may_follow(entries, entry.event))
+  claim ends_in_session(longer) == (entry.event is :begin(_) | :change(_))
+  claim every name: Text, axis: Axis {
+    committed_setting(longer, name, axis)
+      == if entry.event is :commit {
+        session_setting(entries, name, axis)
+      } else {
+        committed_setting(entries, name, axis)
+      }
+  }
+
+  claim every name: Text, axis: Axis {
+    session_setting(longer, name, axis)
+      == if entry.event is :change(made) {
+        if made.frame == name {
+          asked(session_setting(entries, name, axis), made.change, axis)
+        } else {
+          session_setting(entries, name, axis)
+        }
+      } else {
+        committed_setting(entries, name, axis)
+      }
+  }
+}
