@@ -3,9 +3,15 @@ import io
 import system
 import journal/journal
 import model/ledger { Ledger }
+import server/wal
 import technician/console
 import technician/points { Point }
 import technician/reports
+
+// Memory and the log only change together, and nothing is ever trimmed from the log.
+claim never uses Ledger.apply except [journal.replay, journal.save]
+claim never uses wal.BlockingLog.append except [journal.save]
+claim never uses wal.BlockingLog.checkpoint_if_due
 
 // Keeps a robot cell's frame offsets, in a journal in the folder CELL.
 data Options { cell: cli.File, command: Command }

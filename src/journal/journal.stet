@@ -39,6 +39,15 @@ fn failure_of(e: error.Error) -> Failure {
 }
 
 fn replay(edit state: Ledger, record: [u8]) -> Bool {
+  // A record is never skipped or altered, and it's only refused if no session could have written
+  // it.
+  claim if bytes.try_decode<Entry>(record) is some(entry) {
+    result == (old state).accepts(entry.event)
+      and if result { state.entries() == (old state).entries() + [entry] }
+  } else {
+    not result
+  }
+
   entry = bytes.try_decode<Entry>(record) else return false
   state.apply(entry) catch _ { return false }
   true
@@ -103,6 +112,7 @@ pub unique type Calibration {
   folder: Path,
   log: wal.BlockingLog,
 } must finish
+  claim @state.is_open() and @number == @state.sessions.size + 1
 
 // Replays the journal, which is created if there's none, and opens a session.
 pub fn begin(take folder: Path, technician: Str) -> Calibration fails Failure {
@@ -119,8 +129,23 @@ pub fn begin(take folder: Path, technician: Str) -> Calibration fails Failure {
   Calibration { number: state.sessions.size + 1, state, folder, log }
 }
 
-// Journals an event, and then applies it. The caller has made sure that the ledger will accept it.
+// Journals an event, and then applies it.
 fn save(edit log: wal.BlockingLog, edit state: Ledger, take event: Event) fails error.Error {
+  // Nothing is journaled that a replay would refuse.
+  proved require state.accepts(event)
+
+  // The log gets one record, and memory gets the entry in it, once the log has accepted that.
+  claim wal.BlockingLog.append.calls.size == 1
+  claim if succeeds {
+    any wal.BlockingLog.append(_, record) returned _ {
+      bytes.try_decode<Entry>(record) is some(entry)
+        and entry.event == event
+        and state.entries() == (old state).entries() + [entry]
+    }
+  }
+
+  claim if fails { identical(state, old state) }
+
   entry = Entry { at: Clock.now(), event }
   log.append(bytes.encode(entry))
   state.apply(entry) catch _ { panic("an entry is checked before it's journaled") }
@@ -138,6 +163,9 @@ pub fn Calibration.record(edit self, wanted: Edit) -> Frame fails ledger.Refusal
   }
 
   claim if fails { identical(@state, old @state) }
+
+  // The frame that the technician is shown is the one that a commit would apply.
+  claim if succeeds { @state.working_frame(wanted.frame) == result }
 
   frame = @state.preview(wanted)
   _lock = lock(@folder)
