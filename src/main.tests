@@ -269,6 +269,56 @@ test "a lost commit is reported until the marker is removed" with scenarios {
   })
 }
 
+fn damage_report(detail: Str) -> CommandResult {
+  CommandResult { exit_code: 3, stderr: "offsets: the journal is damaged: {detail}\n" }
+}
+
+const every_command = ["show", "history vise", "compare 0 1", "session cy"]
+
+test "a log that has a session's edits, but has lost its commit, is refused" with scenarios {
+  with_cell(() => {
+    process = session_under_way()
+    backups =
+      ["cell/journal.0", "cell/journal.1"].map(name => (Text(name), read_file_bytes(name) else []))
+    process.type_text("commit\n")
+    expect process.wait_for_exit(1s) == 0
+    for (name, backup) in backups { write_file(name, backup) }
+
+    // A session that's refused mustn't make the log look whole to the next command.
+    for command in every_command[..] + every_command {
+      expect run_command("cell {command}", input: "commit\n")
+        == damage_report("session 2 was committed, but that record is gone")
+    }
+  })
+}
+
+test "a marker has to name a session that's committed" with scenarios {
+  with_cell(() => {
+    expect calibrate("cancel").exit_code == 1
+    session_under_way().signal(:kill)
+    expect calibrate("commit").exit_code == 0
+    marked = each(2, 3, 5, Int.max_value())
+    write_file("cell/last-commit", "{marked}\n")
+    for command in every_command {
+      expect run_command("cell {command}", input: "commit\n")
+        == damage_report("session {marked} was committed, but that record is gone")
+    }
+  })
+}
+
+test "a garbled marker isn't taken for no marker" with scenarios {
+  with_cell(() => {
+    write_file(
+      "cell/last-commit",
+      each("", "\n", "0\n", "-1\n", "1 1\n", "one\n", "\0\0", "99999999999999999999\n"),
+    )
+    for command in every_command {
+      expect run_command("cell {command}", input: "commit\n")
+        == damage_report("last-commit doesn't hold a session's number")
+    }
+  })
+}
+
 test "a deleted log isn't taken for a new cell" with scenarios {
   with_cell(() => {
     for name in ["cell/journal.0", "cell/journal.1"] { remove_file(name) }

@@ -55,6 +55,15 @@ fn replay(edit state: Ledger, record: [u8]) -> Bool {
 
 // Returns the number in the marker, or 0 if there's no marker.
 fn read_marker(folder: Path) -> Int fails Failure {
+  // Only a missing file counts as no marker. One that's garbled or can't be read never does.
+  claim if succeeds {
+    if result == 0 {
+      any io.read(_, _) failed e { e.reason is :missing }
+    } else {
+      result >= 1 and any io.read(_, _) returned text { text.trim().to_int() == result }
+    }
+  }
+
   text = io.read("{folder}/{marker_name}") catch e {
     if e.reason is :missing { return 0 }
     fail Failure.disk("{e}")
@@ -64,7 +73,14 @@ fn read_marker(folder: Path) -> Int fails Failure {
   fail Failure.damaged("{marker_name} doesn't hold a session's number")
 }
 
+spec fn has_marked_commit(state: Ledger, marked: Int) -> Bool {
+  marked <= 0
+    or (marked <= state.sessions.size and state.sessions[marked - 1].outcome is :committed(_))
+}
+
 fn check_marker(state: Ledger, marked: Int) fails Failure {
+  claim succeeds == has_marked_commit(state, marked)
+
   if marked > 0 and state.sessions.get(marked - 1)?.outcome is not some(:committed(_)) {
     fail Failure.damaged("session {marked} was committed, but that record is gone")
   }
@@ -81,6 +97,11 @@ fn lock(folder: Path, shared: Bool = false) -> io.Lock fails Failure {
 // Replays the journal without changing it. This works while another process has a session open,
 // which then shows as unfinished.
 pub fn read(folder: Path) -> Ledger fails Failure {
+  // A log that has lost the marked commit is never shown.
+  claim if succeeds {
+    any read_marker(_) returned marked { has_marked_commit(result, marked) }
+  }
+
   var state = Ledger.new()
   _lock = lock(folder, shared: true)
   marked = read_marker(folder)
@@ -116,6 +137,11 @@ pub unique type Calibration {
 
 // Replays the journal, which is created if there's none, and opens a session.
 pub fn begin(take folder: Path, technician: Str) -> Calibration fails Failure {
+  // No session builds on a log that has lost the marked commit.
+  claim before save(_, replayed, _) {
+    any read_marker(_) returned marked { has_marked_commit(replayed, marked) }
+  }
+
   io.make_folders(folder) catch e { fail Failure.disk("{e}") }
   var state = Ledger.new()
   _lock = lock(folder)
@@ -178,6 +204,13 @@ pub fn Calibration.commit(take self) fails Failure {
   claim if succeeds {
     any wal.BlockingLog.append(_, record) returned _ { holds(record, :commit) }
   }
+
+  // The marker names this session, and only once its commit is in the log.
+  claim before io.save(_, text, _) {
+    wal.BlockingLog.append returned _ and text == "{@number}\n".bytes
+  }
+
+  claim if succeeds { io.save called }
 
   Calibration { number, folder, log, state } = take self
   var open_log = take log, committed = take state
