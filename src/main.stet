@@ -13,6 +13,10 @@ claim never uses Ledger.apply except [journal.replay, journal.save]
 claim never uses wal.BlockingLog.append except [journal.save]
 claim never uses wal.BlockingLog.checkpoint_if_due
 
+// The log is only reached by functions that borrow the folder's lock.
+claim never uses wal.read except [journal.read_if_durable]
+claim never uses wal.open_blocking except [journal.open]
+
 // Keeps a robot cell's frame offsets, in a journal in the folder CELL.
 data Options { cell: cli.File, command: Command }
 Options is cli.Cli { cell as "CELL", command as "COMMAND" }

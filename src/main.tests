@@ -1,8 +1,12 @@
 // These tests run the real main on a simulated machine.
+import file_details
+import io
+import sim
 import time
 import server/scenarios {
-  CommandResult, HostProcess, becomes_true, check_all_or_nothing, check_concurrent, move_clock,
-  power_loss, run_command, set_disk_fault, start_command, read_file_bytes, remove_file, write_file,
+  CommandResult, HostProcess, becomes_true, main_host, check_all_or_nothing, check_concurrent,
+  move_clock, power_loss, run_command, set_disk_fault, start_command, read_file_bytes, remove_file,
+  write_file,
 }
 
 const opened = "is open: add, jog or limit frames, then commit or cancel\n"
@@ -222,11 +226,13 @@ test "two commands at once act as if one ran after the other" with scenarios {
   })
 }
 
+fn log_files() -> List<(Text, List<u8>)> {
+  ["cell/journal.0", "cell/journal.1"].map(name => (Text(name), read_file_bytes(name) else []))
+}
+
 // The log's two files take turns, and the one in use has the most in it.
 fn log_file() -> (Text, List<u8>) {
-  files =
-    ["cell/journal.0", "cell/journal.1"].map(name => (Text(name), read_file_bytes(name) else []))
-  files.max_by(file => file.1.size) else panic("there are two")
+  log_files().max_by(file => file.1.size) else panic("there are two")
 }
 
 test "a damaged or shortened journal never gives wrong offsets" (from_end: u16, flipped_bits: u8?)
@@ -278,8 +284,7 @@ const every_command = ["show", "history vise", "compare 0 1", "session cy"]
 test "a log that has a session's edits, but has lost its commit, is refused" with scenarios {
   with_cell(() => {
     process = session_under_way()
-    backups =
-      ["cell/journal.0", "cell/journal.1"].map(name => (Text(name), read_file_bytes(name) else []))
+    backups = log_files()
     process.type_text("commit\n")
     expect process.wait_for_exit(1s) == 0
     for (name, backup) in backups { write_file(name, backup) }
@@ -449,5 +454,213 @@ test "a commit that the disk refuses isn't reported as done" with scenarios {
     expect shown == first_offsets or shown == jogged_offsets
     power_loss()
     expect output_of("show") == shown
+  })
+}
+
+// More than a commit or a reader makes.
+const max_file_operations = 120
+
+// Types `commit`, and runs `meanwhile` before one of the file operations that follow.
+fn interrupt_commit<R>(
+  process: HostProcess,
+  operation: Int,
+  meanwhile: concurrent fn() -> R,
+) -> R? {
+  (_, result) = sim.pause_at_file_operation(
+    operation,
+    1m,
+    () => {
+      process.type_text("commit\n")
+      process.wait_for_exit(10m)
+    },
+    _ => meanwhile(),
+  )
+
+  if operation == max_file_operations { expect result is none }  // So none was left out.
+  result
+}
+
+fn fail_syncs(count: Int) { main_host().edit_disk(disk => disk.failing_syncs = count) }
+
+// Recovering from a record that wasn't synced moves the log to its other file.
+fn switch_log_files() {
+  process = start_command("cell session cy")
+  expect becomes_true(1s, () => process.stdout().contains(opened))
+  set_disk_fault(:slow(10s))
+  process.type_text("jog vise x=1\n")
+  expect process.wait_for_exit(1s) is none
+  process.signal(:kill)
+  set_disk_fault(:ok)
+  expect calibrate("commit").exit_code == 0
+  expect log_file().0 == "cell/journal.1"
+}
+
+// Returns what `show` prints, once it has printed the same after a power cut.
+fn lasting_offsets() -> Text {
+  shown = output_of("show")
+  expect shown == first_offsets or shown == jogged_offsets
+  power_loss()
+  expect output_of("show") == shown
+  shown
+}
+
+type BadSync = nobodys | sessions | readers
+
+test "a commit that's shown after its session was killed survives a power cut" with scenarios {
+  with_cell(() => {
+    if each(false, true) { switch_log_files() }
+    bad_sync = each(BadSync.all)
+    process = session_under_way()
+    if bad_sync is :sessions { fail_syncs(1) }
+    _ = interrupt_commit(process, each(1..=max_file_operations), () => process.signal(:kill))
+    fail_syncs(0)
+    if bad_sync is :readers {
+      set_disk_fault(:error, optional: true)
+      _ = run_command("cell show")
+      set_disk_fault(:ok)
+    }
+
+    _ = lasting_offsets()
+  })
+}
+
+test "a reader never sees a commit that the disk goes on to refuse" with scenarios {
+  with_cell(() => {
+    process = session_under_way()
+    reader = interrupt_commit(process, each(1..=max_file_operations), () => {
+      started = start_command("cell show")
+      _ = started.wait_for_exit(1s)
+      fail_syncs(1)
+      started
+    }) else return
+
+    expect reader.wait_for_exit(1m) == 0
+    fail_syncs(0)
+    lasting = lasting_offsets()
+    expect reader.stdout() == first_offsets or reader.stdout() == lasting
+  })
+}
+
+test "a reader that's under way never sees a commit that's then taken back" with scenarios {
+  with_cell(() => {
+    process = session_under_way()
+    uncommitted = log_files()
+    process.type_text("commit\n")
+    expect process.wait_for_exit(1s) == 0
+    committed = log_files()
+    for (name, contents) in uncommitted { write_file(name, contents) }
+    write_file("cell/last-commit", "1\n")
+
+    // Wherever the reader lets it in, the test acts as a session whose commit the disk refuses.
+    operation = each(1..=max_file_operations)
+    (reader, turn) = sim.pause_at_file_operation(
+      operation,
+      1m,
+      () => {
+        started = start_command("cell show")
+        _ = started.wait_for_exit(10s)
+        started
+      },
+      _ => {
+        held = main_host().run_function(() => lock_if_free())
+        if held is not none {
+          for (name, contents) in committed { write_file(name, contents) }
+          write_file("cell/last-commit", "2\n")
+        }
+
+        held
+      },
+    )
+
+    if operation == max_file_operations { expect turn is none }
+    for (name, contents) in uncommitted { write_file(name, contents) }
+    write_file("cell/last-commit", "1\n")
+    _ = take turn
+    expect (reader.wait_for_exit(1m), reader.stdout()) == (0, first_offsets)
+  })
+}
+
+fn lock_if_free() -> io.Lock? {
+  io.lock("cell/", 0s) catch io.Error { reason: :busy, .. } { none }
+}
+
+// Leaves a commit that's written, but neither synced nor marked.
+fn kill_during_commit() {
+  process = session_under_way()
+  set_disk_fault(:slow(10s))
+  process.type_text("commit\n")
+  expect process.wait_for_exit(1s) is none
+  process.signal(:kill)
+  set_disk_fault(:ok)
+}
+
+test "whatever fails as a reader recovers a commit, what's shown lasts" with scenarios {
+  with_cell(() => {
+    kill_during_commit()
+    result = simulate(() => run_command("cell show"))
+    lasting = lasting_offsets()
+    if result.exit_code == 0 { expect result.stdout == lasting }
+  })
+}
+
+test "a reader that recovers a commit takes turns with other commands" with scenarios {
+  with_cell(() => {
+    kill_during_commit()
+    session = "cell session bob"
+    (first, second) =
+      each(("cell show", "cell show"), ("cell show", session), (session, "cell show"))
+    lines = "jog vise x=3\ncommit\n"
+    check_concurrent(first, second, reads: ["cell show"], first_input: lines, second_input: lines)
+  })
+}
+
+test "a reader isn't held up by a session that began while it waited to recover" with scenarios {
+  with_cell(() => {
+    kill_during_commit()
+    (result, _) = sim.pause_at_file_operation(
+      each(1..=max_file_operations),
+      1m,
+      () => run_command("cell show"),
+      _ => {
+        process = start_command("cell session cy")
+        _ = process.wait_for_exit(1s)
+      },
+    )
+
+    expect result == CommandResult { stdout: jogged_offsets }
+  })
+}
+
+test "a commit isn't shown until there's room to recover it, and is then marked" with scenarios {
+  with_cell(() => {
+    kill_during_commit()
+    set_disk_fault(:full)
+    result = run_command("cell show")
+    expect (result.exit_code, result.stdout) == (3, "")
+    set_disk_fault(:ok)
+    expect lasting_offsets() == jogged_offsets
+    expect read_file_bytes("cell/last-commit") == copy "2\n".bytes
+  })
+}
+
+test "a commit that can't be marked is done, and is shown" with scenarios {
+  with_cell(() => {
+    process = session_under_way()
+    main_host().run_function(() => file_details.chmod("cell/last-commit", 0o444))
+    process.type_text("commit\n")
+    expect process.wait_for_exit(1m) == 0
+    expect process.stderr().contains("the commit is saved, but last-commit wasn't updated")
+    result = run_command("cell show")
+    expect (result.exit_code, result.stdout) == (0, jogged_offsets)
+  })
+}
+
+test "a commit that the disk has no room for changes nothing" with scenarios {
+  with_cell(() => {
+    process = session_under_way()
+    main_host().edit_disk(disk => disk.free_bytes = 0)
+    process.type_text("commit\n")
+    expect process.wait_for_exit(1m) == 3
+    expect lasting_offsets() == first_offsets
   })
 }

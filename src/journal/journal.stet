@@ -86,47 +86,100 @@ fn check_marker(state: Ledger, marked: Int) fails Failure {
   }
 }
 
+// The session is committed whether or not this works, and the old marker is still true.
+fn mark(folder: Path, number: Int) {
+  claim before io.save(_, text, _) { text == "{number}\n".bytes }
+  claim io.save called
+
+  io.save("{folder}/{marker_name}", "{number}\n") catch e {
+    Log.line("the commit is saved, but {marker_name} wasn't updated: {e}")
+  }
+}
+
 // Readers share this lock, and a session takes it for each write. So a reader never sees a commit
-// that the disk may yet refuse.
-fn lock(folder: Path, shared: Bool = false) -> io.Lock fails Failure {
+// that the disk may yet refuse. Each function that touches the log borrows it, as `_held`, so that
+// it can't be dropped early.
+fn lock(folder: Path, shared: Bool) -> io.Lock fails Failure {
   io.lock("{folder}/", shared: shared) catch e {
     fail if e.reason is :missing { Failure.no_journal } else { Failure.disk("{e}") }
   }
 }
 
-// Replays the journal without changing it. This works while another process has a session open,
-// which then shows as unfinished.
+type WriteLock { _lock: io.Lock }
+
+fn lock_to_write(folder: Path) -> WriteLock fails Failure {
+  claim if succeeds { io.lock(shared: false) returned _ }
+
+  WriteLock { _lock: lock(folder, shared: false) }
+}
+
+// Replays the journal. This works while another process has a session open, which then shows as
+// unfinished.
 pub fn read(folder: Path) -> Ledger fails Failure {
   // A log that has lost the marked commit is never shown.
   claim if succeeds {
     any read_marker(_) returned marked { has_marked_commit(result, marked) }
   }
 
+  // A commit is only shown if it's marked, if a later session has begun, or once it's recovered.
+  claim if succeeds {
+    (any read_marker(_) returned marked { not ends_in_new_commit(result, marked) })
+      or (wal.open_blocking returned _ and last wal.BlockingLog.is_ok returned true)
+  }
+
+  if read_if_durable(folder, lock(folder, shared: true)) is some(state) { return state }
+  recover(folder) catch :session_open {
+    // A session began in the meantime, and has recovered the log itself.
+    read_if_durable(folder, lock(folder, shared: true)) else fail Failure.session_open
+  }
+}
+
+spec fn ends_in_new_commit(state: Ledger, marked: Int) -> Bool {
+  state.sessions.size > marked and state.sessions.last()?.outcome is some(:committed(_))
+}
+
+// Changes nothing, and returns none if the log ends in a commit that may not be on disk.
+fn read_if_durable(folder: Path, _held: io.Lock) -> Ledger? fails Failure {
+  claim never uses files except [files.read]
+
   var state = Ledger.new()
-  _lock = lock(folder, shared: true)
   marked = read_marker(folder)
   wal.read(folder, log_name, record => replay(edit state, record)) catch e {
     if e.cause is not :missing { fail failure_of(e) }
     if marked == 0 { fail Failure.no_journal }
   }
 
-  check_marker(state, marked)
-  if state.sessions[marked..].any(session => session.outcome is :committed(_)) {
-    sync_log(folder) catch e { fail Failure.disk("{e}") }
-  }
-
   state.abandon()
+  check_marker(state, marked)
+  if state.sessions[marked..].last()?.outcome is some(:committed(_)) { return none }
   state
 }
 
 // A session that's killed as it commits may leave that record written, but not yet on disk. Nobody
-// may be shown offsets that a power failure could still take back.
-fn sync_log(folder: Path) fails io.Error {
-  io.sync("{folder}/{log_name}.0")
-  io.sync("{folder}/{log_name}.1")
+// may be shown offsets that a power failure could still take back. A sync won't do, since it
+// doesn't save what a failed one has lost. Opening the log does, by making a new copy.
+fn recover(folder: Path) -> Ledger fails Failure {
+  held = lock_to_write(folder)
+  var state = Ledger.new()
+  log = open(folder, held, edit state)
+  if not log.is_ok() { fail Failure.disk("there's no room to recover it") }
+  state.abandon()
+  if state.sessions.last()?.outcome is some(:committed(_)) { mark(folder, state.sessions.size) }
+  state
 }
 
-// The open session. It holds the log, which keeps every other session out until the program ends.
+// Replays the log into an empty ledger, and keeps every other session out until it's dropped.
+fn open(folder: Path, _held: WriteLock, edit state: Ledger) -> wal.BlockingLog fails Failure {
+  marked = read_marker(folder)
+  log = wal.open_blocking(folder, log_name, record => replay(edit state, record)) catch e {
+    fail if e.cause is :busy { Failure.session_open } else { failure_of(e) }
+  }
+
+  check_marker(state, marked)
+  log
+}
+
+// The open session. It holds the log, which keeps every other session out.
 pub unique type Calibration {
   pub readonly number: Int,
   pub readonly state: Ledger,
@@ -138,25 +191,21 @@ pub unique type Calibration {
 // Replays the journal, which is created if there's none, and opens a session.
 pub fn begin(take folder: Path, technician: Str) -> Calibration fails Failure {
   // No session builds on a log that has lost the marked commit.
-  claim before save(_, replayed, _) {
+  claim before save(_, _, replayed, _) {
     any read_marker(_) returned marked { has_marked_commit(replayed, marked) }
   }
 
   io.make_folders(folder) catch e { fail Failure.disk("{e}") }
   var state = Ledger.new()
-  _lock = lock(folder)
-  marked = read_marker(folder)
-  var log = wal.open_blocking(folder, log_name, record => replay(edit state, record)) catch e {
-    fail if e.cause is :busy { Failure.session_open } else { failure_of(e) }
-  }
-
-  check_marker(state, marked)
-  save(edit log, edit state, :begin(technician)) catch e { fail failure_of(e) }
+  held = lock_to_write(folder)
+  var log = open(folder, held, edit state)
+  save(held, edit log, edit state, :begin(technician)) catch e { fail failure_of(e) }
   Calibration { number: state.sessions.size + 1, state, folder, log }
 }
 
 // Journals an event, and then applies it.
-fn save(edit log: wal.BlockingLog, edit state: Ledger, take event: Event) fails error.Error {
+fn save(_held: WriteLock, edit log: wal.BlockingLog, edit state: Ledger, take event: Event)
+    fails error.Error {
   // Nothing is journaled that a replay would refuse.
   proved require state.accepts(event)
 
@@ -194,8 +243,8 @@ pub fn Calibration.record(edit self, wanted: Edit) -> Frame fails ledger.Refusal
   claim if succeeds { @state.working_frame(wanted.frame) == result }
 
   frame = @state.preview(wanted)
-  _lock = lock(@folder)
-  save(edit @log, edit @state, :change(wanted)) catch e { fail failure_of(e) }
+  held = lock_to_write(@folder)
+  save(held, edit @log, edit @state, :change(wanted)) catch e { fail failure_of(e) }
   frame
 }
 
@@ -206,16 +255,15 @@ pub fn Calibration.commit(take self) fails Failure {
   }
 
   // The marker names this session, and only once its commit is in the log.
-  claim before io.save(_, text, _) {
-    wal.BlockingLog.append returned _ and text == "{@number}\n".bytes
-  }
-
-  claim if succeeds { io.save called }
+  claim before mark(_, marked) { wal.BlockingLog.append returned _ and marked == @number }
+  claim if succeeds { mark called }
 
   Calibration { number, folder, log, state } = take self
+
+  // The log is dropped before the lock, so that a reader who gets that can recover the log.
+  held = lock_to_write(folder)
   var open_log = take log, committed = take state
-  _lock = lock(folder)
-  save(edit open_log, edit committed, :commit) catch e {
+  save(held, edit open_log, edit committed, :commit) catch e {
     fail if e.had_no_effect() {
       failure_of(e)
     } else {
@@ -223,16 +271,13 @@ pub fn Calibration.commit(take self) fails Failure {
     }
   }
 
-  // The session is committed whether or not this works, and the old marker is still true.
-  io.save("{folder}/{marker_name}", "{number}\n") catch e {
-    Log.line("the commit is saved, but {marker_name} wasn't updated: {e}")
-  }
+  mark(folder, number)
 }
 
 // Discards the session. If this fails it's still discarded, but its history says "unfinished".
 pub fn Calibration.cancel(take self) fails Failure {
   Calibration { folder, log, state, .. } = take self
   var open_log = take log, canceled = take state
-  _lock = lock(folder)
-  save(edit open_log, edit canceled, :cancel) catch e { fail failure_of(e) }
+  held = lock_to_write(folder)
+  save(held, edit open_log, edit canceled, :cancel) catch e { fail failure_of(e) }
 }

@@ -127,6 +127,8 @@ fn changed(frame: Frame?, change: Change) -> Frame fails Refusal {
 pub fn Ledger.preview(self, wanted: Edit) -> Frame fails Refusal {
   spec before = @working_frame(wanted.frame)
 
+  claim succeeds == @accepts(:change(wanted))
+
   // Only an add makes a frame, and it never replaces one.
   claim if not @is_open() {
     fails Refusal.no_session
