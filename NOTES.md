@@ -33,7 +33,8 @@
 - A number with more than three decimal places is rejected, never rounded. So is one beyond a
   trillion either way.
 - A frame's name is one word with no `=`, and its case matters. Frames can't be removed or renamed.
-- If an edit can't be journaled, its session is discarded.
+- If an edit can't be journaled, or standard output fails before the commit, the session is
+  discarded, and exits with 3.
 - A session counts from the time of its commit. If the clock was set back, a date stops at the first
   commit that's stamped later, and `compare` warns if that leaves out one that's stamped earlier.
 - `compare` lists only offsets that differ. Changes to limits are in `history`.

@@ -44,11 +44,12 @@ decimal places. In `compare`, a date means the end of that day in UTC. A time su
 
 | Exit code | Meaning |
 |-|-|
-| 0 | Done. For a session, it's committed. |
+| 0 | Done. For a session, it's committed, even if the line that says so couldn't be printed. |
 | 1 | The session was discarded, or there's no such frame or session. |
 | 2 | The command line is wrong. |
 | 3 | Nothing was committed: another session is open, the journal is missing or damaged, or a read or write failed. |
-| 4 | The disk failed during the commit. Look at `history` before you repeat the session, as you should if it was killed or its output was lost. |
+| 4 | The disk failed during the commit. Look at `history` before you repeat the session. |
+| Other | It was killed or it crashed, or `--help` couldn't be printed. Treat a session as for 4. |
 
 ## The cell's folder
 

@@ -57,6 +57,12 @@ fn report_error(exit_code: u8, message: Str) -> u8 {
 }
 
 fn main() -> u8 {
+  // A session that's committed exits with 0, and one that's reported as done is committed.
+  claim if journal.Calibration.commit returned _ { result == 0 }
+  claim if result == 0 {
+    after journal.begin(_, _) returned _ { journal.Calibration.commit returned _ }
+  }
+
   options = cli.read<Options>("offsets") catch e { return cli.report(e) }
   run(options.cell.path(), options.command) catch e {
     match e {

@@ -664,3 +664,25 @@ test "a commit that the disk has no room for changes nothing" with scenarios {
     expect lasting_offsets() == first_offsets
   })
 }
+
+test "a session whose answers can't be printed is discarded" with scenarios {
+  with_cell(() => {
+    process = session_under_way()
+    process.close_output()
+    process.type_text("jog vise x=1\ncommit\n")
+    expect process.wait_for_exit(1m) == 3
+    expect process.stderr().starts_with("session 2 is discarded")
+    expect lasting_offsets() == first_offsets
+  })
+}
+
+test "a session that's committed exits with 0, even if it can't print that" with scenarios {
+  with_cell(() => {
+    process = session_under_way()
+    process.close_output()
+    process.type_text("commit\n")
+    expect process.wait_for_exit(1m) == 0
+    expect process.stderr().starts_with("session 2 is committed, but that couldn't be printed")
+    expect lasting_offsets() == jogged_offsets
+  })
+}

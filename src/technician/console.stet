@@ -11,18 +11,26 @@ type Decision = commit | cancel(reason: Text)
 
 // Returns whether the session was committed.
 pub fn calibrate(folder: Path, technician: Str) -> Bool fails journal.Failure | io.Error {
+  // Once it's committed, nothing can make it look as if it wasn't, or a script would repeat it.
+  claim (succeeds and result) == (Calibration.commit returned _)
+
+  // A print that's lost would change the exit code to 101.
+  claim never uses Console except [io.write_stdout]
+
   var session = journal.begin(folder, technician)
   number = session.number
-  Console.print("session {number} is open: add, jog or limit frames, then commit or cancel")
   decision = take_requests(edit session) catch failure {
-    discard(take session, "reading or journaling a line failed")
+    discard(take session, "reading, journaling or answering a line failed")
     fail failure
   }
 
   match decision {
     :commit => {
       session.commit()
-      Console.print("session {number} is committed")
+      say("session {number} is committed") catch e {
+        io.print_error("session {number} is committed, but that couldn't be printed: {e}")
+      }
+
       true
     }
     :cancel(reason) => {
@@ -32,12 +40,15 @@ pub fn calibrate(folder: Path, technician: Str) -> Bool fails journal.Failure | 
   }
 }
 
+fn say(line: Str) fails io.Error { io.write_stdout("{line}\n") }
+
 fn discard(take session: Calibration, reason: Str) {
   io.print_error("session {session.number} is discarded: {reason}")
   session.cancel() catch failure { io.print_error("the cancel wasn't journaled: {failure}") }
 }
 
 fn take_requests(edit session: Calibration) -> Decision fails journal.Failure | io.Error {
+  say("session {session.number} is open: add, jog or limit frames, then commit or cancel")
   var input = io.stdin(), line_number = 0, has_rejection = false
   while input.read_line() is some(line) {
     line_number += 1
@@ -55,11 +66,11 @@ fn take_requests(edit session: Calibration) -> Decision fails journal.Failure | 
 
 // Carries out one line, and returns none if the session goes on.
 fn answer(edit session: Calibration, line: [u8], has_rejection: Bool) -> Decision?
-    fails Mistake | journal.Failure {
+    fails Mistake | journal.Failure | io.Error {
   match try requests.parse(line) {
     :change(wanted) => {
       frame = session.record(wanted) catch Refusal(refusal) { fail explain(wanted, refusal) }
-      Console.print("{wanted.frame} {reports.describe(frame.offset)}")
+      say("{wanted.frame} {reports.describe(frame.offset)}")
       none
     }
     // A script or a paste doesn't stop at a rejection, and would commit the rest without it.
