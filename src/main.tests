@@ -8,6 +8,7 @@ import server/scenarios {
   move_clock, power_loss, run_command, set_disk_fault, start_command, read_file_bytes, remove_file,
   write_file,
 }
+import ./plain_cell { Cell, Line, Nudge, Part, Span }
 
 const opened = "is open: add, jog or limit frames, then commit or cancel\n"
 
@@ -340,10 +341,7 @@ test "history has the corrections of committed and discarded sessions" with scen
     expect calibrate("jog vise x=-2\njog vise x=99\ncommit anyway").exit_code == 0
 
     // The times are left out here, and checked in reports.tests.
-    lines = output_of("history vise")
-      .lines()
-      .map(line => line.words().filter(word => time.parse(word) is none).join(" "))
-    expect lines.join("\n") == """
+    expect words_of("history vise").join("\n") == """
       session 1 by ann, committed at
       add x=500.000:495.000..505.000 rz=90.000:88.000..92.000
       result x=500.000 y=0.000 z=0.000 rx=0.000 ry=0.000 rz=90.000
@@ -375,71 +373,116 @@ test "compare goes by the dates of the commits" with scenarios {
   })
 }
 
-// A plain model of the spec, in whole millimeters and degrees. Two frames start at 0, and each axis
-// may go from -3 to 4.
-type Part = fixture | tool
-type Nudge = Int where -4 <= it <= 4
-type Direction = x | y | z | rx | ry | rz
-data Jog { part: Part, direction: Direction, amount: Nudge }
 type Ending = commit | cancel | end_of_input | killed | power_cut
-data Shift { jogs: List<Jog>, ending: Ending } where jogs.size <= 8
+data Shift { lines: List<Line>, ending: Ending } where lines.size <= 8
 type Shifts = List<Shift> where it.size <= 6
 
-fn position(jogs: [Jog], part: Part, direction: Direction) -> Int {
-  jogs.filter(jog => jog.part == part and jog.direction == direction).sum(jog => jog.amount)
+// Returns what a command prints, with one space between words, and without the times.
+fn words_of(command: Str) -> List<Text> {
+  output_of(command)
+    .lines()
+    .map(line => line.words().filter(word => time.parse(word) is none).join(" "))
 }
 
-fn modeled_rows(jogs: [Jog]) -> List<Text> {
-  Part.all.map(part => {
-    numbers = Direction.all.map(direction => "{position(jogs, part, direction)}.000")
-    "{part.name} {numbers.join(" ")}"
-  })
+// Works a shift, checks each answer against the model, and returns the lines that were accepted.
+fn work(shift: Shift, number: Int, edit cell: Cell) -> List<Line> {
+  var accepted = List<Line>(), answers = "session {number} {opened}", errors = ""
+  if number == 1 {
+    errors.add("journal: journal wasn't in cell, so a new empty one was created there\n")
+  }
+
+  process = start_command("cell session bob")
+  for index, line in shift.lines {
+    process.type_text("{line.typed()}\n")
+    if line.carry_out(edit cell) is some(reason) {
+      errors.add("line {index + 1} is rejected: {reason}\n")
+    } else {
+      accepted.push(line)
+      answers.add("{line.part().name} {plain_cell.offset_of(cell[line.part()])}\n")
+    }
+  }
+
+  _ = process.wait_for_exit(1s)
+  expect (process.stdout(), process.stderr()) == (answers, errors)
+  match shift.ending {
+    :commit => process.type_text("commit anyway\n")
+    :cancel => process.type_text("cancel\n")
+    :end_of_input => process.close_input()
+    :killed => process.signal(:kill)
+    :power_cut => power_loss()
+  }
+
+  expect (process.wait_for_exit(1s) == 0) == (shift.ending is :commit)
+  accepted
 }
 
-fn shown_rows() -> List<Text> {
-  output_of("show").lines()[1..].map(line => line.words().list().join(" "))
+table outcome_words(ending: Ending) -> Str {
+  :commit                  => "committed at"
+  :cancel or :end_of_input => "canceled, so not applied"
+  :killed or :power_cut    => "unfinished, so not applied"
+}
+
+fn check_show(cell: Cell) {
+  expect words_of("show") == plain_cell.shown(cell)
+  for part, frame in cell {
+    expect words_of("show {part.name}") == plain_cell.shown_with_limits(part, frame)
+  }
+}
+
+// There's one shift a day. The first adds a frame with room on every axis, so that jogs often fit.
+fn check_against_model(shifts: [Shift]) {
+  roomy = Span { start: 0, below: 3, above: 4 }
+  setup = Shift { lines: [:add(:fixture, roomy, [some(roomy); 5])], ending: :commit }
+  day_zero = Clock.now()
+  var cells: List<Cell> = [Map()], histories = Map<Part, List<Text>>()
+  for index, shift in [setup].list() + shifts {
+    move_clock(24h)
+    var cell = copy cells[index]
+    accepted = work(shift, index + 1, edit cell)
+    for part, lines in accepted.group_by(line => line.part()) {
+      edit history = histories.get_or_insert(part, [])
+      history.push("session {index + 1} by bob, {outcome_words(shift.ending)}")
+      history.append(lines.map(line => line.listed()))
+      if shift.ending is :commit { history.push("result {plain_cell.offset_of(cell[part])}") }
+    }
+
+    cells.push(if shift.ending is :commit { cell } else { copy cells[index] })
+    check_show(cells[index + 1])
+  }
+
+  power_loss()
+  check_show(cells[cells.size - 1])
+  for part in Part.all {
+    if histories.get(part) is some(history) {
+      expect words_of("history {part.name}") == history
+    } else {
+      expect run_command("cell history {part.name}").exit_code == 1
+    }
+  }
+
+  // Each session is compared with a day, forward or backward.
+  for session, before in cells {
+    day = (session + 2) % cells.size
+    date = "{time.date(day_zero + 24h * day)}"
+    expect words_of("compare {session} {date}")
+      == plain_cell.compared("{session}", before, date, cells[day])
+  }
 }
 
 test "any run of sessions and restarts matches a plain model" (shifts: Shifts) with scenarios {
-  with_empty_disk(() => {
-    axes = Direction.all.map(direction => "{direction.name}=0:-3..4").join(" ")
-    expect calibrate("add fixture {axes}\nadd tool {axes}\ncommit").exit_code == 0
-    var committed = List<Jog>()
-    for shift in shifts {
-      var accepted = copy committed, rejections = ""
-      process = start_command("cell session bob")
-      for index, jog in shift.jogs {
-        process.type_text("jog {jog.part.name} {jog.direction.name}={jog.amount}\n")
-        reached = position(accepted, jog.part, jog.direction) + jog.amount
-        if -3 <= reached <= 4 {
-          accepted.push(jog)
-        } else {
-          rejections.add("line {index + 1} is rejected: {jog.part.name} axis {jog.direction.name} ")
-          rejections.add("would be {reached}.000, outside -3.000..4.000\n")
-        }
-      }
+  with_empty_disk(() => check_against_model(shifts))
+}
 
-      answers = 1 + accepted.size - committed.size
-      expect becomes_true(
-        1s,
-        () => process.stdout().lines().size == answers and process.stderr() == rejections,
-      )
-      match shift.ending {
-        :commit => process.type_text("commit anyway\n")
-        :cancel => process.type_text("cancel\n")
-        :end_of_input => process.close_input()
-        :killed => process.signal(:kill)
-        :power_cut => power_loss()
-      }
+test "frames and limits last only if their session commits" with scenarios {
+  add_tool = Line.add(:tool, Span { start: 0, below: 0, above: 3 }, [none; 5])
+  widen = Line.limit(:fixture, :rx, 0, 6)
+  jogs: List<Line> = [
+    :jog(:tool, Nudge { direction: :x, amount: 1 }),
+    :jog_two(:fixture, Nudge { direction: :rx, amount: 3 }, Nudge { direction: :y, amount: -1 }),
+  ]
 
-      expect (process.wait_for_exit(1s) == 0) == (shift.ending is :commit)
-      if shift.ending is :commit { committed = accepted }
-      expect shown_rows() == modeled_rows(committed)
-    }
-
-    power_loss()
-    expect shown_rows() == modeled_rows(committed)
-  })
+  first = Shift { lines: [add_tool, widen].list() + jogs, ending: each(Ending.all) }
+  with_empty_disk(() => check_against_model([first, Shift { lines: jogs + jogs, ending: :commit }]))
 }
 
 test "a commit that the disk refuses isn't reported as done" with scenarios {
