@@ -16,6 +16,7 @@
 4. Only one session is open at a time.
 5. A restart gives exactly the offsets that were in memory when the last session committed.
 6. Every accepted correction stays in its frame's history, even if its session was discarded.
+7. A session that exits with 0 is committed, and one that exits with 1, 2 or 3 isn't.
 
 ## Other rules that a user would notice
 - `show`, `history` and `compare` work while a session is open, and see only committed offsets.

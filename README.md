@@ -62,23 +62,46 @@ refuses to run. Restore a backup, or remove `last-commit` to go on from the last
 
 ## What's proved, and what's tested
 
-Proved, for the state in memory, which a session and a replay change by the same code:
-- No offset is ever outside its limits. A correction to a known frame is rejected only if it would
-  exceed one, and the rejection carries such an axis. Otherwise each axis moves by exactly its amount.
+Proved of the offsets in memory:
+- No offset is ever outside its limits. An edit to a known frame, or an add of a new one, is rejected
+  only if it would leave an axis outside them, and the rejection carries the first such axis.
+- An accepted edit does exactly what it asks. A jog moves each axis by its amount, an add gives the
+  offset and limits that it names, and a limit sets that axis's limits. Nothing else changes.
 - Only a commit changes the cell's frames, and it makes them exactly what the session had in memory.
   A new session starts with nothing left from one that didn't commit.
 - The offsets, now or after any earlier session, are those that the committed sessions recorded.
 
-Proved of the journal:
-- An entry's bytes decode to the same entry.
-- An edit or a commit only succeeds once the log has accepted its entry. An edit that fails leaves
-  memory as it was.
+Proved of a replay and the history:
+- Replaying the entries that sessions journaled refuses none of them. It gives exactly the frames of
+  the last commit, limits included, whatever was journaled after that.
+- An entry's bytes decode to the same entry. An edit or a commit only succeeds once the log has
+  accepted its entry, and memory gets that same entry. An edit that fails leaves memory as it was.
+- The history keeps every accepted edit, in order, even if its session was discarded. The edits that
+  are picked for a frame's history are all of its own, under the right sessions, and no others.
+
+These proofs stop at the log's files. That the log hands back each record that it accepted, in
+order, and that each is passed on to the replay, is only tested here.
+
+Proved of the commands:
+- A `last-commit` that's garbled or unreadable is never taken for a missing one. Nothing is shown, and
+  no session begins, unless the session that it names is committed in the log.
+- If the log ends in a commit that `last-commit` doesn't name, it's only shown after the log has been
+  recovered. That recovery makes it survive a power cut is only tested.
+- A session only commits after a line that reads as a commit. `main` returns 0 for a session if its
+  commit succeeded, and not otherwise. That the process then exits with 0, even if its output is
+  lost, is only tested, as are the other exit codes.
+
+The compiler checks that only three functions reach the log, and each has to be handed a lock.
 
 Only tested:
-- That a restart from the files gives the last commit's offsets. The tests simulate kills, power
-  cuts and disk faults, damage the log, and compare runs of sessions with a plain model.
+- That a restart from the files gives the last commit's frames. The tests simulate kills, power
+  cuts and disk faults, and damage the log. They compare runs of adds, jogs and limits with a plain
+  model, in each answer and in `show`, `history` and `compare`.
+- That a reader never sees a commit that the disk then refuses, or that a power cut takes back. The
+  tests pause a commit, and a reader, at each file operation.
 - That only one session is open at a time, which rests on a file lock.
-- Reading the typed lines and dates, and all that's printed.
+- That a plain `commit` is refused after a rejected line.
+- Reading the typed lines and dates, and all that's printed, including the lines of `history`.
 
 The code has three layers: src/model is the offsets and their rules, src/journal is the storage
 engine, and src/technician is the command's input and output.

@@ -98,7 +98,7 @@ fn mark(folder: Path, number: Int) {
 
 // Readers share this lock, and a session takes it for each write. So a reader never sees a commit
 // that the disk may yet refuse. Each function that touches the log borrows it, as `_held`, so that
-// it can't be dropped early.
+// its caller can't drop it early.
 fn lock(folder: Path, shared: Bool) -> io.Lock fails Failure {
   io.lock("{folder}/", shared: shared) catch e {
     fail if e.reason is :missing { Failure.no_journal } else { Failure.disk("{e}") }
