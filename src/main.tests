@@ -627,6 +627,33 @@ fn lock_if_free() -> io.Lock? {
   io.lock("cell/", 0s) catch io.Error { reason: :busy, .. } { none }
 }
 
+// Types lines into a session while a reader is paused at one of its file operations. Returns what
+// the reader gave, and whether the session exited with 0 during the pause, if there was one.
+fn while_reading(
+  reader: Str,
+  operation: Int,
+  session: HostProcess,
+  lines: Str,
+) -> (CommandResult, Bool?) {
+  sim.pause_at_file_operation(
+    operation,
+    1m,
+    () => run_command("cell {reader}"),
+    _ => {
+      session.signal(:cont)  // The pause stops every process that's running.
+      session.type_text(lines)
+      session.wait_for_exit(10s) == 0
+    },
+  )
+}
+
+test "a show that's under way doesn't hold up a commit" with scenarios {
+  with_cell(() => {
+    (_, has_committed) = while_reading("show", 10, session_under_way(), "commit\n")
+    expect has_committed == true
+  })
+}
+
 // Leaves a commit that's written, but neither synced nor marked.
 fn kill_during_commit() {
   process = session_under_way()
