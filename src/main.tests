@@ -503,6 +503,9 @@ test "a commit that the disk refuses isn't reported as done" with scenarios {
 // More than a commit or a reader makes.
 const max_file_operations = 120
 
+// More than a reader makes if it has nothing to recover.
+const max_reader_operations = 40
+
 // Types `commit`, and runs `meanwhile` before one of the file operations that follow.
 fn interrupt_commit<R>(
   process: HostProcess,
@@ -654,11 +657,52 @@ test "a show that's under way doesn't hold up a commit" with scenarios {
   })
 }
 
-// Leaves a commit that's written, but neither synced nor marked.
-fn kill_during_commit() {
+const every_reader = ["show", "history vise", "compare 1 9999-12-31"]
+
+test "wherever a reader stalls, an open session goes on, and the reader sees a whole commit"
+    with scenarios {
+  with_cell(() => {
+    reader = each(every_reader)
+    operation = each(1..=max_reader_operations)
+    session = session_under_way()
+    before = run_command("cell {reader}")
+    (result, has_committed) = while_reading(reader, operation, session, "jog gripper z=1\ncommit\n")
+    if operation == max_reader_operations { expect has_committed is none }
+    expect has_committed != false
+    expect result.exit_code == 0 and (result == before or result == run_command("cell {reader}"))
+  })
+}
+
+test "wherever a reader stalls, a new session can begin and end" with scenarios {
+  with_cell(() => {
+    // This one makes the new session move the log to its other file, under the reader.
+    if each(false, true) { kill_during("jog vise x=1") }
+    (ending, exit_code) = each(("commit", 0), ("cancel", 1))
+    reader = "cell {each(every_reader)}"
+    operation = each(1..=max_reader_operations)
+    before = run_command(reader)
+    (result, has_ended) = sim.pause_at_file_operation(
+      operation,
+      1m,
+      () => run_command(reader),
+      _ => {
+        session = start_command("cell session cy")
+        session.type_text("{two_jogs}{ending}\n")
+        session.wait_for_exit(10s) == exit_code
+      },
+    )
+
+    if operation == max_reader_operations { expect has_ended is none }
+    expect has_ended != false
+    expect result.exit_code == 0 and (result == before or result == run_command(reader))
+  })
+}
+
+// Leaves a line's record written, but not synced. If it's a commit, it isn't marked either.
+fn kill_during(line: Str) {
   process = session_under_way()
   set_disk_fault(:slow(10s))
-  process.type_text("commit\n")
+  process.type_text("{line}\n")
   expect process.wait_for_exit(1s) is none
   process.signal(:kill)
   set_disk_fault(:ok)
@@ -666,7 +710,7 @@ fn kill_during_commit() {
 
 test "whatever fails as a reader recovers a commit, what's shown lasts" with scenarios {
   with_cell(() => {
-    kill_during_commit()
+    kill_during("commit")
     result = simulate(() => run_command("cell show"))
     lasting = lasting_offsets()
     if result.exit_code == 0 { expect result.stdout == lasting }
@@ -675,7 +719,7 @@ test "whatever fails as a reader recovers a commit, what's shown lasts" with sce
 
 test "a reader that recovers a commit takes turns with other commands" with scenarios {
   with_cell(() => {
-    kill_during_commit()
+    kill_during("commit")
     session = "cell session bob"
     (first, second) =
       each(("cell show", "cell show"), ("cell show", session), (session, "cell show"))
@@ -686,7 +730,7 @@ test "a reader that recovers a commit takes turns with other commands" with scen
 
 test "a reader isn't held up by a session that began while it waited to recover" with scenarios {
   with_cell(() => {
-    kill_during_commit()
+    kill_during("commit")
     (result, _) = sim.pause_at_file_operation(
       each(1..=max_file_operations),
       1m,
@@ -703,7 +747,7 @@ test "a reader isn't held up by a session that began while it waited to recover"
 
 test "a commit isn't shown until there's room to recover it, and is then marked" with scenarios {
   with_cell(() => {
-    kill_during_commit()
+    kill_during("commit")
     set_disk_fault(:full)
     result = run_command("cell show")
     expect (result.exit_code, result.stdout) == (3, "")
