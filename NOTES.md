@@ -20,11 +20,14 @@
 
 ## Other rules that a user would notice
 - `show`, `history` and `compare` work while a session is open, and see only committed offsets.
-  `history` calls that session "unfinished", as it does one that a crash cut off.
+  `history` calls that session "unfinished", as it does one that a crash cut off, and may list an
+  edit of it that's still being written.
+- Readers don't hold up a session. The exception is a reader that finds a commit which `last-commit`
+  didn't name when it started. It reads the log again, and a session's next write waits for that.
 - Offsets that were shown as committed are never taken back by a power cut. So if the log ends in a
   commit that `last-commit` doesn't name yet, a reader first recovers the log and updates that file.
   That takes the right to write, and may take room for a copy of the log. Without them it exits with 3.
-- A second session is refused at once. It doesn't wait for the first.
+- A second session is refused. It waits for a write that's under way, but not for the first to end.
 - Every session takes the next number, even one that's discarded. In `compare`, 0 is the empty cell.
 - One run is one session. Lines after its `commit` or `cancel` aren't read.
 - Blank lines and lines that start with `#` are skipped.

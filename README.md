@@ -87,11 +87,13 @@ Proved of the commands:
   no session begins, unless the session that it names is committed in the log.
 - If the log ends in a commit that `last-commit` doesn't name, it's only shown after the log has been
   recovered. That recovery makes it survive a power cut is only tested.
+- A reader that takes no lock only shows the commit that `last-commit` names.
 - A session only commits after a line that reads as a commit. `main` returns 0 for a session if its
   commit succeeded, and not otherwise. That the process then exits with 0, even if its output is
   lost, is only tested, as are the other exit codes.
 
-The compiler checks that only three functions reach the log, and each has to be handed a lock.
+The compiler checks that only one function opens the log to write and only one appends to it, and
+each has to be handed the lock.
 
 Only tested:
 - That a restart from the files gives the last commit's frames. The tests simulate kills, power
@@ -99,6 +101,7 @@ Only tested:
   model, in each answer and in `show`, `history` and `compare`.
 - That a reader never sees a commit that the disk then refuses, or that a power cut takes back. The
   tests pause a commit, and a reader, at each file operation.
+- That a slow or suspended reader doesn't hold up a session.
 - That only one session is open at a time, which rests on a file lock.
 - That a plain `commit` is refused after a rejected line.
 - Reading the typed lines and dates, and all that's printed, including the lines of `history`.

@@ -13,8 +13,8 @@ claim never uses Ledger.apply except [journal.replay, journal.save]
 claim never uses wal.BlockingLog.append except [journal.save]
 claim never uses wal.BlockingLog.checkpoint_if_due
 
-// The log is only reached by functions that borrow the folder's lock.
-claim never uses wal.read except [journal.read_if_durable]
+// The log is only written under the folder's lock, and only read in ways that check the marker.
+claim never uses wal.read except [journal.read_if_marked, journal.read_if_durable]
 claim never uses wal.open_blocking except [journal.open]
 
 // Keeps a robot cell's frame offsets, in a journal in the folder CELL.

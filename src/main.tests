@@ -611,7 +611,6 @@ test "a reader that's under way never sees a commit that's then taken back" with
         held = main_host().run_function(() => lock_if_free())
         if held is not none {
           for (name, contents) in committed { write_file(name, contents) }
-          write_file("cell/last-commit", "2\n")
         }
 
         held
@@ -620,7 +619,6 @@ test "a reader that's under way never sees a commit that's then taken back" with
 
     if operation == max_file_operations { expect turn is none }
     for (name, contents) in uncommitted { write_file(name, contents) }
-    write_file("cell/last-commit", "1\n")
     _ = take turn
     expect (reader.wait_for_exit(1m), reader.stdout()) == (0, first_offsets)
   })

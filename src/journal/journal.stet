@@ -96,9 +96,9 @@ fn mark(folder: Path, number: Int) {
   }
 }
 
-// Readers share this lock, and a session takes it for each write. So a reader never sees a commit
-// that the disk may yet refuse. Each function that touches the log borrows it, as `_held`, so that
-// its caller can't drop it early.
+// A session takes this lock for each write, and readers share it if the marker can't vouch for what
+// they read. So a reader never shows a commit that the disk may yet refuse. A function that needs
+// the lock borrows it, as `_held`, so that its caller can't drop it early.
 fn lock(folder: Path, shared: Bool) -> io.Lock fails Failure {
   io.lock("{folder}/", shared: shared) catch e {
     fail if e.reason is :missing { Failure.no_journal } else { Failure.disk("{e}") }
@@ -127,6 +127,12 @@ pub fn read(folder: Path) -> Ledger fails Failure {
       or (wal.open_blocking returned _ and last wal.BlockingLog.is_ok returned true)
   }
 
+  // Without the lock, the only commit that's shown is the one that the marker names.
+  claim if succeeds and (lock never called) {
+    any read_marker(_) returned marked { result.last_commit() == marked }
+  }
+
+  if read_if_marked(folder) is some(state) { return state }
   if read_if_durable(folder, lock(folder, shared: true)) is some(state) { return state }
   recover(folder) catch :session_open {
     // A session began in the meantime, and has recovered the log itself.
@@ -138,8 +144,23 @@ spec fn ends_in_new_commit(state: Ledger, marked: Int) -> Bool {
   state.sessions.size > marked and state.sessions.last()?.outcome is some(:committed(_))
 }
 
-// Changes nothing, and returns none if the log ends in a commit that may not be on disk.
+// The usual way to read. It takes no lock, since readers that overlap would keep a session waiting
+// for as long as they kept coming. A marked commit is on disk for good, whatever follows it.
+fn read_if_marked(folder: Path) -> Ledger? {
+  // A session may have changed the files meanwhile, so a failure only counts under the lock.
+  (state, marked) = read_files(folder) catch _ { return none }
+  if state.last_commit() == marked { state } else { none }
+}
+
+// Returns none if the log ends in a commit that may not be on disk.
 fn read_if_durable(folder: Path, _held: io.Lock) -> Ledger? fails Failure {
+  (state, marked) = read_files(folder)
+  if state.sessions[marked..].last()?.outcome is some(:committed(_)) { return none }
+  state
+}
+
+// Returns what the log holds and the number in the marker, and changes nothing.
+fn read_files(folder: Path) -> (Ledger, Int) fails Failure {
   claim never uses files except [files.read]
 
   var state = Ledger.new()
@@ -151,8 +172,7 @@ fn read_if_durable(folder: Path, _held: io.Lock) -> Ledger? fails Failure {
 
   state.abandon()
   check_marker(state, marked)
-  if state.sessions[marked..].last()?.outcome is some(:committed(_)) { return none }
-  state
+  (state, marked)
 }
 
 // A session that's killed as it commits may leave that record written, but not yet on disk. Nobody

@@ -94,6 +94,16 @@ pub fn Ledger.new() -> Ledger {
 
 pub fn Ledger.is_open(self) -> Bool { @draft is not none }
 
+// Returns the number of the last session that committed, or 0 if none has.
+pub fn Ledger.last_commit(self) -> Size {
+  claim result <= @sessions.size
+  claim result == 0 or @sessions[result - 1].outcome is :committed(_)
+  claim every at in result..@sessions.size { @sessions[at].outcome is not :committed(_) }
+
+  index = @sessions.find_last_where(session => session.outcome is :committed(_)) else return 0
+  index + 1
+}
+
 // Returns the frame as the open session sees it, with that session's edits.
 pub fn Ledger.working_frame(self, name: Str) -> Frame? {
   if @draft is some(draft) and draft.frames.get(name) is some(frame) { return frame }
