@@ -755,6 +755,18 @@ test "a commit isn't shown until there's room to recover it, and is then marked"
   })
 }
 
+test "a commit that the next session recovers isn't lost without a word" with scenarios {
+  with_cell(() => {
+    backups = log_files()
+    kill_during("commit")
+    expect calibrate("cancel").exit_code == 1
+    expect output_of("show") == jogged_offsets
+    for (name, backup) in backups { write_file(name, backup) }
+    expect run_command("cell show")
+      == damage_report("session 2 was committed, but that record is gone")
+  })
+}
+
 test "a commit that can't be marked is done, and is shown" with scenarios {
   with_cell(() => {
     process = session_under_way()
