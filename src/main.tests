@@ -767,6 +767,26 @@ test "a commit that the next session recovers isn't lost without a word" with sc
   })
 }
 
+test "whoever comes after an interrupted commit, offsets that were shown aren't quietly lost"
+    with scenarios {
+  with_cell(() => {
+    backups = log_files()
+    process = session_under_way()
+    _ = interrupt_commit(process, each(1..=max_file_operations), () => process.signal(:kill))
+    if each(false, true) { power_loss() }
+    _ = run_command("cell {each("show", "session cy")}")
+    shown = output_of("show")
+
+    for (name, backup) in backups { write_file(name, backup) }
+    expect run_command("cell show")
+      == if shown == first_offsets {
+        CommandResult { stdout: shown }
+      } else {
+        damage_report("session 2 was committed, but that record is gone")
+      }
+  })
+}
+
 test "a commit that can't be marked is done, and is shown" with scenarios {
   with_cell(() => {
     process = session_under_way()

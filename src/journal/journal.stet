@@ -215,6 +215,12 @@ pub fn begin(take folder: Path, technician: Str) -> Calibration fails Failure {
     any read_marker(_) returned marked { has_marked_commit(replayed, marked) }
   }
 
+  // Nor does one build on a commit that could be lost unnoticed, without trying to mark it.
+  claim before save(_, _, replayed, _) {
+    (any read_marker(_) returned marked { replayed.last_commit() <= marked })
+      or mark(_, replayed.last_commit()) called
+  }
+
   io.make_folders(folder) catch e { fail Failure.disk("{e}") }
   var state = Ledger.new()
   held = lock_to_write(folder)
