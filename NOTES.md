@@ -27,6 +27,8 @@
 - Offsets that were shown as committed are never taken back by a power cut. So if the log ends in a
   commit that `last-commit` doesn't name yet, a reader first recovers the log and updates that file.
   That takes the right to write, and may take room for a copy of the log. Without them it exits with 3.
+- If `last-commit` can't be updated, the command warns and goes on. Until it's updated, the loss of
+  a later commit than the one that it names isn't noticed.
 - A second session is refused. It waits for a write that's under way, but not for the first to end.
 - Every session takes the next number, even one that's discarded. In `compare`, 0 is the empty cell.
 - One run is one session. Lines after its `commit` or `cancel` aren't read.

@@ -58,7 +58,8 @@ each command replays all of it. A million corrections take 70 MB on disk, and ab
 250 MB of memory to replay. Back up the whole folder, while no session is open.
 
 `last-commit` names the last committed session. If the log has lost that commit, every command
-refuses to run. Restore a backup, or remove `last-commit` to go on from the last whole session.
+refuses to run. Restore a backup, or remove `last-commit` to go on from the last whole session. The
+next session writes it again.
 
 ## What's proved, and what's tested
 
@@ -87,6 +88,7 @@ Proved of the commands:
   no session begins, unless the session that it names is committed in the log.
 - If the log ends in a commit that `last-commit` doesn't name, it's only shown after the log has been
   recovered. That recovery makes it survive a power cut is only tested.
+- No session begins without trying to bring `last-commit` up to date.
 - A reader that takes no lock only shows the commit that `last-commit` names.
 - A session only commits after a line that reads as a commit. `main` returns 0 for a session if its
   commit succeeded, and not otherwise. That the process then exits with 0, even if its output is

@@ -181,21 +181,25 @@ fn read_files(folder: Path) -> (Ledger, Int) fails Failure {
 fn recover(folder: Path) -> Ledger fails Failure {
   held = lock_to_write(folder)
   var state = Ledger.new()
-  log = open(folder, held, edit state)
-  if not log.is_ok() { fail Failure.disk("there's no room to recover it") }
+  _ = open(folder, held, edit state)
   state.abandon()
-  if state.sessions.last()?.outcome is some(:committed(_)) { mark(folder, state.sessions.size) }
   state
 }
 
-// Replays the log into an empty ledger, and keeps every other session out until it's dropped.
+// Replays the log into an empty ledger, and marks its last commit. The log keeps every other
+// session out until it's dropped.
 fn open(folder: Path, _held: WriteLock, edit state: Ledger) -> wal.BlockingLog fails Failure {
+  // Only a commit that's on disk for good is marked, or a power cut would look like damage.
+  claim before mark(_, _) { last wal.BlockingLog.is_ok returned true }
+
   marked = read_marker(folder)
   log = wal.open_blocking(folder, log_name, record => replay(edit state, record)) catch e {
     fail if e.cause is :busy { Failure.session_open } else { failure_of(e) }
   }
 
   check_marker(state, marked)
+  if not log.is_ok() { fail Failure.disk("there's no room to recover it") }
+  if state.last_commit() > marked { mark(folder, state.last_commit()) }
   log
 }
 
