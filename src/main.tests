@@ -373,6 +373,21 @@ test "compare goes by the dates of the commits" with scenarios {
   })
 }
 
+test "compare warns if a wrong clock may hide a correction between its dates" with scenarios {
+  with_cell(() => {
+    day_before = time.date(Clock.now() + 24h)
+    move_clock(48h)
+    error = 24h * each(-3650, 3650)
+    move_clock(error)
+    expect calibrate("{two_jogs}commit\n").exit_code == 0
+    move_clock(-error)
+
+    result = run_command("cell compare {day_before} {time.date(Clock.now())}")
+    expect result.stdout == "no offset differs\n"
+    expect result.stderr.contains("the clock was set back")
+  })
+}
+
 type Ending = commit | cancel | end_of_input | killed | power_cut
 data Shift { lines: List<Line>, ending: Ending } where lines.size <= 8
 type Shifts = List<Shift> where it.size <= 6
