@@ -388,6 +388,36 @@ test "compare warns if a wrong clock may hide a correction between its dates" wi
   })
 }
 
+table ClockState | days_ahead: Int {
+  right          | 0
+  reset          | -3650
+  fast           | 3650
+}
+
+data Day { clock: ClockState, commits: Bool }
+type Days = List<Day> where it.size <= 6
+
+// There's one session a day, so the test knows what each date really means. The first session's
+// clock is right, since nothing could show that it was behind.
+test "whatever the clock said, compare has a date right or warns" (days: Days) with scenarios {
+  with_cell(() => {
+    first_day = Clock.now()
+    for day in days {
+      error = 24h * day.clock.days_ahead
+      move_clock(24h + error)
+      _ = calibrate("jog vise x=0.1\n{if day.commits { "commit" } else { "cancel" }}")
+      move_clock(-error)
+    }
+
+    has_wrong_stamp = days.any(day => day.commits and day.clock is not :right)
+    for session in 0..=days.size + 1 {
+      result = run_command("cell compare {session} {time.date(first_day + 24h * (session - 1))}")
+      expect result == CommandResult { stdout: "no offset differs\n" }
+        or (has_wrong_stamp and result.stderr.contains("the clock was set back"))
+    }
+  })
+}
+
 type Ending = commit | cancel | end_of_input | killed | power_cut
 data Shift { lines: List<Line>, ending: Ending } where lines.size <= 8
 type Shifts = List<Shift> where it.size <= 6
