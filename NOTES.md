@@ -42,5 +42,7 @@
 - If an edit can't be journaled, or standard output fails before the commit, the session is
   discarded, and exits with 3.
 - A session counts from the time of its commit. If the clock was set back, a date stops at the first
-  commit that's stamped later, and `compare` warns if that leaves out one that's stamped earlier.
+  commit that's stamped later. `compare` warns if the commit on either side of that cut is stamped
+  out of order, or if the first one that's left out is stamped in the future. A wrong clock that
+  leaves the stamps in order isn't noticed.
 - `compare` lists only offsets that differ. Changes to limits are in `history`.

@@ -46,7 +46,8 @@ fn run(cell: Path, command: Command) -> u8 {
 
 fn compare(state: Ledger, from: Point, to: Point) -> Text {
   for point in [from, to] {
-    if point.clock_warning(state) is some(warning) { io.print_error("offsets: {warning}") }
+    warning = point.clock_warning(state, Clock.now()) else continue
+    io.print_error("offsets: {warning}")
   }
 
   reports.compare(state, from, to)

@@ -2,7 +2,7 @@
 pub module
 
 import time
-import model/ledger { Ledger }
+import model/ledger { Ledger, Session }
 
 pub type Point = end_of_day(time.Date) | moment(Moment) | after_session(Size)
 
@@ -37,22 +37,35 @@ pub fn Point.session_count(self, state: Ledger) -> Size fails UnknownSession {
   }
 }
 
-// Returns a warning if a session that's dated by this point is left out of it.
-pub fn Point.clock_warning(self, state: Ledger) -> Text? {
+// Returns a warning if a wrong clock may have put a session on the wrong side of this point.
+pub fn Point.clock_warning(self, state: Ledger, now: Moment) -> Text? {
   cutoff = match self {
     :after_session(_) => return none
     :moment(at) => at
     :end_of_day(date) => last_moment_of(date)
   }
 
-  count = state.sessions_by(cutoff)
-  if not state.sessions[count..].any(
-    session => session.outcome is :committed(at) and at <= cutoff
-  ) {
-    return none
+  number = try set_back_after(state.sessions, state.sessions_by(cutoff), now)
+  "the clock was set back after session {number}, so {self} may take in too many sessions or too few. Compare by session numbers instead"
+}
+
+// A date parts the first `count` sessions from the rest, by the stamps of the two commits beside
+// it. If either stamp is out of order, this returns a session after which the clock went back.
+fn set_back_after(sessions: [Session], count: Size, now: Moment) -> Int? {
+  (earlier, later) = (sessions[..count], sessions[count..])
+  if later.first() is some(first)
+      and commit_time(first) is some(next)
+      and (now < next or later.any(session => commit_time(session) is some(at) and at < next)) {
+    return count + 1
   }
 
-  "the clock was set back after session {count + 1}, so {self} leaves out that session and all later ones. Compare by session numbers instead"
+  last = try earlier.filter_map(session => commit_time(session)).last()
+  index = try earlier.find_last_where(session => commit_time(session) is some(at) and at > last)
+  index + 1
+}
+
+fn commit_time(session: Session) -> Moment? {
+  if session.outcome is :committed(at) { at } else { none }
 }
 
 fn last_moment_of(date: time.Date) -> Moment { date.start_of_day() + 24h - 1us }

@@ -99,13 +99,29 @@ test "a session counts from the moment of its commit" {
   expect compared(three_days, point, session) == "no offset differs\n"
 }
 
+fn warning_at(script: Str, text: Str) -> Text? {
+  point = Point.read(text) else panic("a point")
+  point.clock_warning(ledger_of(script), time.parse("2027-02-01T00:00:00Z") else panic("a time"))
+}
+
 test "a clock that was set back is warned of, and no session is taken out of turn" {
   script = three_days
     + "\n1970-01-01T00:00:00Z begin\n1970-01-01T00:00:01Z jog table z=1\n1970-01-01T00:00:02Z commit"
   expect compared(script, "2027-01-04", "1") == "no offset differs\n"
   expect compared(script, "2027-01-06", "4") == "no offset differs\n"
-  expect Point.read("2027-01-04")?.clock_warning(ledger_of(script)) is not none
-  expect Point.read("2027-01-06")?.clock_warning(ledger_of(script)) is none
+  expect warning_at(script, each("2027-01-04", "2027-01-06"))
+      ?.starts_with("the clock was set back after session 3,")
+    == true
+
+  // Dates after the next commit that's in order are sure again.
+  mended = script + "\n2027-01-08T00:00:00Z begin\n2027-01-08T00:00:01Z commit"
+  expect warning_at(mended, "2027-01-07") is not none
+  expect warning_at(mended, each("2027-01-08", "4")) is none
+}
+
+test "commits that share a stamp don't look like a wrong clock" {
+  script = three_days + "\n2027-01-06T00:00:00Z begin\n2027-01-06T00:00:00Z commit"
+  expect warning_at(script, each("2027-01-05", "2027-01-06")) is none
 }
 
 // Types a change, and returns it as it reads back from the frame's history.
