@@ -16,6 +16,8 @@ claim never uses wal.BlockingLog.checkpoint_if_due
 // The log is only written under the folder's lock, and only read in ways that check the marker.
 claim never uses wal.read except [journal.read_if_marked, journal.read_if_durable]
 claim never uses wal.open_blocking except [journal.open]
+claim never uses wal.open except [journal.open]
+claim never uses wal.open_existing except [journal.open]
 
 // Keeps a robot cell's frame offsets, in a journal in the folder CELL.
 data Options { cell: cli.File, command: Command }

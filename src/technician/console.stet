@@ -14,7 +14,7 @@ pub fn calibrate(folder: Path, technician: Str) -> Bool fails journal.Failure | 
   // Once it's committed, nothing can make it look as if it wasn't, or a script would repeat it.
   claim (succeeds and result) == (Calibration.commit returned _)
 
-  // Only a typed commit commits. The end of the input, or a failure, never does.
+  // Nothing is committed unless a commit was typed.
   claim before Calibration.commit(_) {
     any requests.parse(_) returned request { request is some(:commit | :commit_anyway) }
   }
