@@ -7,6 +7,16 @@
   make sense together", so a plain `commit` is then refused, and it takes `commit anyway`.
 - **Are rotations composed?** Here they aren't. All six axes are added separately, and angles don't
   wrap around, so a frame that sits near 180 degrees needs limits such as 175..185.
+- **Should lines after `commit` be an error?** Here they aren't read, so a file that holds two
+  sessions applies only the first, and exits with 0. To notice them, a piped session would have to
+  wait for the end of its input before it commits.
+- **Should names that look alike be one frame?** Here names are compared byte by byte. A pasted
+  `vise` with an invisible character in it can be added as a second frame, and never removed.
+  Names could be limited to ASCII instead.
+- **Do technicians have logins of their own?** Here only the user who ran the first session can read
+  or write the log, unless its permissions are changed by hand.
+- **Should a full disk keep the offsets from being shown?** Here it does, if a crash cut off the last
+  commit, since that can't be made safe. The commit could be shown with a warning instead.
 
 ## Rules that must always hold
 1. After a restart, each session is there completely or not at all.
@@ -29,6 +39,8 @@
   That takes the right to write, and may take room for a copy of the log. Without them it exits with 3.
 - If `last-commit` can't be updated, the command warns and goes on. Until it's updated, the loss of
   a later commit than the one that it names isn't noticed.
+- If the log loses only what came after the marked commit, that isn't noticed. The offsets are
+  right, but `history` lacks those discarded sessions, and their numbers are used again.
 - A second session is refused. It waits for a write that's under way, but not for the first to end.
 - Every session takes the next number, even one that's discarded. In `compare`, 0 is the empty cell.
 - One run is one session. Lines after its `commit` or `cancel` aren't read.
@@ -36,8 +48,8 @@
 - A rejected line isn't journaled. A jog on several axes is rejected whole, and names the first axis
   that's out, in the order x, y, z, rx, ry, rz.
 - Limits include their ends, and apply after each correction, not just at the commit.
-- A number with more than three decimal places is rejected, never rounded. So is one beyond a
-  trillion either way.
+- A number that needs more than three decimal places is rejected, never rounded. So is one beyond a
+  trillion either way. `1.0000` and `1e-3` are accepted.
 - A frame's name is one word with no `=`, and its case matters. Frames can't be removed or renamed.
 - If an edit can't be journaled, or standard output fails before the commit, the session is
   discarded, and exits with 3.

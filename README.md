@@ -106,6 +106,7 @@ Only tested:
 - That a slow or suspended reader doesn't hold up a session.
 - That only one session is open at a time, which rests on a file lock.
 - That a plain `commit` is refused after a rejected line.
+- That `compare` warns when a wrong clock has stamped the commits around a date out of order.
 - Reading the typed lines and dates, and all that's printed, including the lines of `history`.
 
 The code has three layers: src/model is the offsets and their rules, src/journal is the storage
