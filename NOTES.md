@@ -37,6 +37,7 @@
 - Offsets that were shown as committed are never taken back by a power cut. So if the log ends in a
   commit that `last-commit` doesn't name yet, a reader first recovers the log and updates that file.
   That takes the right to write, and may take room for a copy of the log. Without them it exits with 3.
+- A recovery moves a half-written end of the log to `journal.torn`, and says so on standard error.
 - If `last-commit` can't be updated, the command warns and goes on. Until it's updated, the loss of
   a later commit than the one that it names isn't noticed.
 - If the log loses only what came after the marked commit, that isn't noticed. The offsets are

@@ -176,11 +176,34 @@ test "whatever fails, a session is applied completely or not at all" with scenar
   })
 }
 
+// Returns what `show` prints after a fault. It may have one thing to report: that it set aside a
+// write which was cut short.
+fn shown_after_fault() -> Text {
+  result = run_command("cell show")
+  expect result.exit_code == 0
+  if result.stderr != "" {
+    expect result.stderr.lines() is [notice] and notice.ends_with("They were saved in journal.torn")
+    expect read_file_bytes("cell/journal.torn") is not none
+  }
+
+  result.stdout
+}
+
+test "a commit is recovered even if the write after it was cut short" with scenarios {
+  with_cell(() => {
+    faults = "cut_short(file_write, 8), crash(Disk.publish, 1)"
+    _ = simulate(replay: faults, () => calibrate("{two_jogs}commit\n"))
+    expect shown_after_fault() == jogged_offsets
+    expect read_file_bytes("cell/journal.torn")?.size == 8
+    expect lasting_offsets() == jogged_offsets
+  })
+}
+
 test "whatever fails, the exit code is true, and offsets that were shown are never taken back"
     with scenarios {
   with_cell(() => {
     result = simulate(() => calibrate("{two_jogs}commit\n"))
-    shown = output_of("show")
+    shown = shown_after_fault()
     expect shown == first_offsets or shown == jogged_offsets
     if result.exit_code == 0 { expect shown == jogged_offsets }
     if result.exit_code is 1 | 3 { expect shown == first_offsets }
