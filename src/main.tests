@@ -61,6 +61,12 @@ fn session_under_way() -> HostProcess {
   process
 }
 
+// Types a session's last lines, and closes its input.
+fn finish_with(process: HostProcess, lines: Str) {
+  process.type_text(lines)
+  process.close_input()
+}
+
 test "a session prints each new offset, and commits them together" with scenarios {
   with_cell(() => {
     expect output_of("show") == first_offsets
@@ -135,7 +141,7 @@ test "an open session keeps out another, and readers see the last commit" with s
     expect calibrate("jog vise x=1\ncommit\n")
       == CommandResult { exit_code: 3, stderr: "offsets: another session is open\n" }
     expect output_of("show") == first_offsets
-    process.type_text("commit\n")
+    finish_with(process, "commit\n")
     expect process.wait_for_exit(1s) == 0
     expect output_of("show") == jogged_offsets
   })
@@ -309,7 +315,7 @@ test "a log that has a session's edits, but has lost its commit, is refused" wit
   with_cell(() => {
     process = session_under_way()
     backups = log_files()
-    process.type_text("commit\n")
+    finish_with(process, "commit\n")
     expect process.wait_for_exit(1s) == 0
     for (name, backup) in backups { write_file(name, backup) }
 
@@ -473,7 +479,7 @@ fn work(shift: Shift, number: Int, edit cell: Cell) -> List<Line> {
   _ = process.wait_for_exit(1s)
   expect (process.stdout(), process.stderr()) == (answers, errors)
   match shift.ending {
-    :commit => process.type_text("commit anyway\n")
+    :commit => finish_with(process, "commit anyway\n")
     :cancel => process.type_text("cancel\n")
     :end_of_input => process.close_input()
     :killed => process.signal(:kill)
@@ -557,7 +563,7 @@ test "a commit that the disk refuses isn't reported as done" with scenarios {
   with_cell(() => {
     process = session_under_way()
     set_disk_fault(:error)
-    process.type_text("commit\n")
+    finish_with(process, "commit\n")
     expect process.wait_for_exit(1m) == 4
     expect process.stderr().contains("the session may or may not be committed")
     set_disk_fault(:ok)
@@ -584,7 +590,7 @@ fn interrupt_commit<R>(
     operation,
     1m,
     () => {
-      process.type_text("commit\n")
+      finish_with(process, "commit\n")
       process.wait_for_exit(10m)
     },
     _ => meanwhile(),
@@ -659,7 +665,7 @@ test "a reader that's under way never sees a commit that's then taken back" with
   with_cell(() => {
     process = session_under_way()
     uncommitted = log_files()
-    process.type_text("commit\n")
+    finish_with(process, "commit\n")
     expect process.wait_for_exit(1s) == 0
     committed = log_files()
     for (name, contents) in uncommitted { write_file(name, contents) }
@@ -710,7 +716,7 @@ fn while_reading(
     () => run_command("cell {reader}"),
     _ => {
       session.signal(:cont)  // The pause stops every process that's running.
-      session.type_text(lines)
+      finish_with(session, lines)
       session.wait_for_exit(10s) == 0
     },
   )
@@ -753,7 +759,7 @@ test "wherever a reader stalls, a new session can begin and end" with scenarios 
       () => run_command(reader),
       _ => {
         session = start_command("cell session cy")
-        session.type_text("{two_jogs}{ending}\n")
+        finish_with(session, "{two_jogs}{ending}\n")
         session.wait_for_exit(10s) == exit_code
       },
     )
@@ -768,7 +774,7 @@ test "wherever a reader stalls, a new session can begin and end" with scenarios 
 fn kill_during(line: Str) {
   process = session_under_way()
   set_disk_fault(:slow(10s))
-  process.type_text("{line}\n")
+  finish_with(process, "{line}\n")
   expect process.wait_for_exit(1s) is none
   process.signal(:kill)
   set_disk_fault(:ok)
@@ -859,7 +865,7 @@ test "a commit that can't be marked is done, and is shown" with scenarios {
   with_cell(() => {
     process = session_under_way()
     main_host().run_function(() => file_details.chmod("cell/last-commit", 0o444))
-    process.type_text("commit\n")
+    finish_with(process, "commit\n")
     expect process.wait_for_exit(1m) == 0
     expect process.stderr().contains("the commit is saved, but last-commit wasn't updated")
     result = run_command("cell show")
@@ -871,7 +877,7 @@ test "a commit that the disk has no room for changes nothing" with scenarios {
   with_cell(() => {
     process = session_under_way()
     main_host().edit_disk(disk => disk.free_bytes = 0)
-    process.type_text("commit\n")
+    finish_with(process, "commit\n")
     expect process.wait_for_exit(1m) == 3
     expect lasting_offsets() == first_offsets
   })
@@ -892,7 +898,7 @@ test "a session that's committed exits with 0, even if it can't print that" with
   with_cell(() => {
     process = session_under_way()
     process.close_output()
-    process.type_text("commit\n")
+    finish_with(process, "commit\n")
     expect process.wait_for_exit(1m) == 0
     expect process.stderr().starts_with("session 2 is committed, but that couldn't be printed")
     expect lasting_offsets() == jogged_offsets

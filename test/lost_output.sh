@@ -32,6 +32,7 @@ exec 3> typing
 echo 'jog vise x=1' >&3
 head -n 2 answers > /dev/null
 echo commit >&3
+exec 3>&-
 code=0
 wait "$session" || code=$?
 expect "a pipe that closes before the commit" "0 2.000"
