@@ -122,6 +122,19 @@ test "a session goes on after a rejected line" with scenarios {
   })
 }
 
+test "a correction after a piped commit discards the session" with scenarios {
+  with_cell(() => {
+    expect calibrate("jog vise x=1\ncommit\njog gripper z=0.5\ncommit\n") == CommandResult {
+      exit_code: 1,
+      stdout: "session 2 {opened}vise x=501.000 y=0.000 z=0.000 rx=0.000 ry=0.000 rz=90.000\n",
+      stderr: "line 3 is rejected: nothing may follow the commit on line 2\n"
+        + "session 2 is discarded: a line followed its commit\n",
+    }
+
+    expect output_of("show") == first_offsets
+  })
+}
+
 test "one frame is shown with its limits" with scenarios {
   with_cell(() => {
     expect calibrate("limit vise y=-1..1\ncommit").exit_code == 0
