@@ -9,6 +9,7 @@ import server/scenarios {
   write_file,
 }
 import ./plain_cell { Cell, Line, Nudge, Part, Span }
+import ./plain_input { Expected, Typed }
 
 const opened = "is open: add, jog or limit frames, then commit or cancel\n"
 
@@ -133,6 +134,37 @@ test "a correction after a piped commit discards the session" with scenarios {
 
     expect output_of("show") == first_offsets
   })
+}
+
+fn rejected_line(printed: Str) -> Int? {
+  (try printed.strip_prefix("line ")).cut_text(" is rejected: ").0.to_int()
+}
+
+fn check_input(input: [Typed], is_piped: Bool) {
+  result =
+    run_command("cell session ann", input: plain_input.text_of(input), has_terminal: not is_piped)
+  expect result.exit_code is 0 | 1
+  messages = if is_piped { result.stderr } else { result.stdout }
+  expected = plain_input.expected_of(input, is_piped)
+  expect expected == Expected {
+    commits: result.exit_code == 0,
+    jogs: words_of("history vise").count(line => line == "jog x=0.001"),
+    rejected: messages.lines().filter_map(line => rejected_line(line)),
+  }
+
+  applied = if expected.commits { expected.jogs } else { 0 }
+  expect output_of("show").contains(" 500.{applied.zero_pad(3)} ")
+}
+
+type TypedLines = List<Typed> where it.size <= 5
+
+test "any lines around a commit end a session as a plain model says" (
+  before: TypedLines,
+  is_anyway: Bool,
+  after: TypedLines,
+) with scenarios {
+  commit = if is_anyway { Typed.commit_anyway } else { Typed.commit }
+  with_cell(() => check_input(before + [commit] + after, is_piped: each(true, false)))
 }
 
 test "one frame is shown with its limits" with scenarios {

@@ -19,6 +19,25 @@ pub fn calibrate(folder: Path, technician: Str) -> Bool fails journal.Failure | 
     any requests.parse(_) returned request { request is some(:commit | :commit_anyway) }
   }
 
+  // Unless it's typed at a terminal, all of the input is read before a commit.
+  claim before Calibration.commit(_) {
+    Terminal.is_terminal(:input) returned true or last io.Reader.read_line returned none
+  }
+
+  // No line that was read is passed over, and nor is a cancel or an edit that it holds.
+  claim before Calibration.commit(_) {
+    every io.Reader.read_line(_, _) returned input {
+      if input is some(line) { requests.parse(line) called }
+    }
+  }
+
+  claim before Calibration.commit(_) {
+    every requests.parse(_) returned request {
+      request is not some(:cancel)
+        and if request is some(:change(wanted)) { Calibration.record(_, wanted) called }
+    }
+  }
+
   // A print that's lost would change the exit code to 101.
   claim never uses Console except [io.write_stdout]
 

@@ -1,0 +1,45 @@
+// A plain model of how a session's input decides its end, which shares no code with the program.
+
+// The lines are for a cell whose vise has room for many of these jogs.
+pub table Typed | line: Str {
+  jog           | "jog vise x=0.001"
+  limit         | "limit vise y=-1..1"
+  too_far       | "jog vise x=9"
+  nonsense      | "jig"
+  blank         | " "
+  comment       | "# commit"
+  commit        | "commit"
+  commit_anyway | "commit anyway"
+  cancel        | "cancel"
+}
+
+pub fn text_of(input: [Typed]) -> Text { input.map(typed => "{typed.line}\n").join("") }
+
+pub data Expected {
+  commits: Bool = false,
+  jogs: Int = 0,             // those that are journaled
+  rejected: List<Int> = [],  // line numbers
+}
+
+pub fn expected_of(input: [Typed], is_piped: Bool) -> Expected {
+  var expected = Expected {}
+  for index, typed in input {
+    if typed is :blank | :comment { continue }
+    if expected.commits {
+      return Expected { ..expected, commits: false, rejected: expected.rejected + [index + 1] }
+    }
+
+    match typed {
+      :cancel => break
+      :jog => expected.jogs += 1
+      :too_far | :nonsense => expected.rejected.push(index + 1)
+      :commit if not expected.rejected.is_empty() => expected.rejected.push(index + 1)
+      :commit | :commit_anyway => expected.commits = true
+      else => {}
+    }
+
+    if expected.commits and not is_piped { break }
+  }
+
+  expected
+}
