@@ -7,9 +7,6 @@
   make sense together", so a plain `commit` is then refused, and it takes `commit anyway`.
 - **Are rotations composed?** Here they aren't. All six axes are added separately, and angles don't
   wrap around, so a frame that sits near 180 degrees needs limits such as 175..185.
-- **Should lines after `commit` be an error?** Here they aren't read, so a file that holds two
-  sessions applies only the first, and exits with 0. To notice them, a piped session would have to
-  wait for the end of its input before it commits.
 - **Should names that look alike be one frame?** Here names are compared byte by byte. A pasted
   `vise` with an invisible character in it can be added as a second frame, and never removed.
   Names could be limited to ASCII instead.
@@ -27,6 +24,8 @@
 5. A restart gives exactly the offsets that were in memory when the last session committed.
 6. Every accepted correction stays in its frame's history, even if its session was discarded.
 7. A session that exits with 0 is committed, and one that exits with 1, 2 or 3 isn't.
+8. If a piped session exits with 0, each request in its input was either applied or reported as
+   rejected. Any standard input that isn't a terminal counts as piped.
 
 ## Other rules that a user would notice
 - `show`, `history` and `compare` work while a session is open, and see only committed offsets.
@@ -44,7 +43,10 @@
   right, but `history` lacks those discarded sessions, and their numbers are used again.
 - A second session is refused. It waits for a write that's under way, but not for the first to end.
 - Every session takes the next number, even one that's discarded. In `compare`, 0 is the empty cell.
-- One run is one session. Lines after its `commit` or `cancel` aren't read.
+- One run is one session. Lines after its `cancel`, or after a commit at a terminal, aren't read.
+- A piped session stays open after its commit until the input ends, and keeps other sessions out.
+  The first request that follows the commit discards it at once, and `history` calls it canceled.
+- A plain `commit` that's refused after a rejection is only a rejected line, so others may follow it.
 - Blank lines and lines that start with `#` are skipped.
 - A rejected line isn't journaled. A jog on several axes is rejected whole, and names the first axis
   that's out, in the order x, y, z, rx, ry, rz.

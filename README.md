@@ -38,6 +38,11 @@ A session reads these lines, typed or piped, and answers each edit with the fram
 | `commit` | Applies the session and exits. After a rejected line, it takes `commit anyway`. |
 | `cancel` | Discards the session and exits, as the end of the input does. |
 
+At a terminal, a commit takes effect at once. Otherwise it has to be the last request, and takes
+effect when the input ends, so **a program that drives a session has to close its input**. Blank
+lines and comments may follow it. Any other line, even `cancel`, is rejected, and the session is
+discarded with exit code 1. If the rest can't be read, it's discarded with 3.
+
 The axes are `x`, `y` and `z` in millimeters, and `rx`, `ry` and `rz` in degrees, with up to three
 decimal places. In `compare`, a date means the end of that day in UTC. A time such as
 `2027-01-06T14:00:00-05:00` works too.

@@ -2,7 +2,9 @@
 import file_details
 import io
 import sim
+import system { FakeDisk, FakeEnv, FakeStdout }
 import time
+import unix { FakeStderr, FakeTerminal }
 import server/scenarios {
   CommandResult, HostProcess, becomes_true, main_host, check_all_or_nothing, check_concurrent,
   move_clock, power_loss, run_command, set_disk_fault, start_command, read_file_bytes, remove_file,
@@ -136,6 +138,86 @@ test "a correction after a piped commit discards the session" with scenarios {
   })
 }
 
+test "a piped commit waits for the end of the input, past blank lines and comments" with scenarios {
+  with_cell(() => {
+    process = session_under_way()
+    process.type_text("{each("commit", "commit anyway")}\n\n")
+    process.type_bytes(concat([" # 90", [0xb0], "\r\n"]))
+    expect process.wait_for_exit(1m) is none
+    expect output_of("show") == first_offsets
+    process.close_input()
+    expect (process.wait_for_exit(1s), process.stderr()) == (0, "")
+    expect output_of("show") == jogged_offsets
+  })
+}
+
+test "any other line after a piped commit discards the session at once" with scenarios {
+  with_cell(() => {
+    process = session_under_way()
+    process.type_text("commit\n# no, wait\n")
+    process.type_bytes(each("cancel", "commit", "jig", "jog vise x=1", [0xff]))
+    process.type_text("\njig\n")
+    expect process.wait_for_exit(1s) == 1
+    expect process.stderr() == """
+      line 5 is rejected: nothing may follow the commit on line 3
+      session 2 is discarded: a line followed its commit
+
+      """
+
+    expect output_of("show") == first_offsets
+    expect words_of("history vise")[3..]
+      == ["session 2 by bob, canceled, so not applied", "jog x=0.250 rz=-1.000"]
+  })
+}
+
+test "a commit at a terminal takes effect at once, wherever the output goes" with scenarios {
+  with_cell(() => {
+    process =
+      start_command("cell session bob", has_piped_output: each(false, true), has_terminal: true)
+    process.type_text("{two_jogs}commit\n")
+    expect process.wait_for_exit(1s) == 0
+    expect output_of("show") == jogged_offsets
+  })
+}
+
+test "input is piped even if the output goes to a terminal" with scenarios {
+  with_cell(() => {
+    process =
+      start_command("cell session bob", piped_input: "commit\n{two_jogs}", has_terminal: true)
+    expect process.wait_for_exit(1s) == 1
+  })
+}
+
+// Standard input that fails once its text has been read.
+shared type FailingInput { rest: List<u8> }
+
+FailingInput is Stdin {
+  fn read(edit self, _max_bytes: Int) -> Stdin.read { panic("a Reader uses read_into") }
+
+  fn read_into(edit self, edit into: [u8]) -> Stdin.read_into {
+    if @rest.is_empty() { return :failed(:other) }
+    into[0] = @rest.remove(0)
+    :ok(1)
+  }
+
+  fn open_file(edit self) -> Stdin.open_file { :stream }
+  fn stat_file(self) -> Stdin.stat_file { :stream }
+}
+
+test "a session is discarded if what follows its commit can't be read"
+    with Stdin = FailingInput { rest: copy "{first_session}\n# checked\n".bytes },
+      Env = FakeEnv { arguments: ["cell", "session", "ann"] },
+      Fs, Disk, FileInfo, FileControl = FakeDisk.new(),
+      Stdout, Console = FakeStdout.new(),
+      Stderr = FakeStderr {},
+      Terminal = FakeTerminal { attached: false } {
+  expect main() == 3
+  expect Stderr.bytes.starts_with("session 1 is discarded")
+  state = journal.read("cell")
+  expect state.frames.is_empty() and state.sessions[0].steps.size == 2
+  expect state.sessions[0].outcome is :canceled(_)
+}
+
 fn rejected_line(printed: Str) -> Int? {
   (try printed.strip_prefix("line ")).cut_text(" is rejected: ").0.to_int()
 }
@@ -144,12 +226,11 @@ fn check_input(input: [Typed], is_piped: Bool) {
   result =
     run_command("cell session ann", input: plain_input.text_of(input), has_terminal: not is_piped)
   expect result.exit_code is 0 | 1
-  messages = if is_piped { result.stderr } else { result.stdout }
   expected = plain_input.expected_of(input, is_piped)
   expect expected == Expected {
     commits: result.exit_code == 0,
     jogs: words_of("history vise").count(line => line == "jog x=0.001"),
-    rejected: messages.lines().filter_map(line => rejected_line(line)),
+    rejected: result.stderr.lines().filter_map(line => rejected_line(line)),
   }
 
   applied = if expected.commits { expected.jogs } else { 0 }

@@ -73,19 +73,39 @@ fn discard(take session: Calibration, reason: Str) {
 
 fn take_requests(edit session: Calibration) -> Decision fails journal.Failure | io.Error {
   say("session {session.number} is open: add, jog or limit frames, then commit or cancel")
+  is_piped = not Terminal.is_terminal(:input)
   var input = io.stdin(), line_number = 0, has_rejection = false
   while input.read_line() is some(line) {
     line_number += 1
     decision = answer(edit session, line, has_rejection) catch Mistake(mistake) {
-      io.print_error("line {line_number} is rejected: {mistake.message}")
+      report_rejection(line_number, mistake.message)
       has_rejection = true
       continue
     }
 
+    if is_piped and decision is some(:commit) { return commit_if_last(edit input, line_number) }
     if decision is some(made) { return made }
   }
 
   :cancel("the input ended without a commit")
+}
+
+// Reads what follows a piped commit. Whoever sent more would take it that all of it was applied.
+fn commit_if_last(edit input: io.Reader, commit_line: Int) -> Decision fails io.Error {
+  var line_number = commit_line
+  while input.read_line() is some(line) {
+    line_number += 1
+    is_skipped = (requests.parse(line) is none) catch _ { false }
+    if is_skipped { continue }
+    report_rejection(line_number, "nothing may follow the commit on line {commit_line}")
+    return :cancel("a line followed its commit")
+  }
+
+  :commit
+}
+
+fn report_rejection(line_number: Int, reason: Str) {
+  io.print_error("line {line_number} is rejected: {reason}")
 }
 
 // Carries out one line, and returns none if the session goes on.
