@@ -24,6 +24,12 @@ code=0
 "$PROGRAM" cell session bob < lines > /dev/null 2> /dev/full || code=$?
 expect "a full disk for errors alone" "0 1.000"
 
+# Nobody would know that the first jog was left out.
+code=0
+printf 'jog vise x=99\njog vise x=1\ncommit anyway\n' |
+  "$PROGRAM" cell session bob > /dev/null 2> /dev/full || code=$?
+expect "a full disk for a rejection" "3 1.000"
+
 # The reader of both streams goes away after the jog's answer, so only the last line is lost.
 mkfifo typing answers
 "$PROGRAM" cell session bob < typing > answers 2>&1 &
