@@ -38,6 +38,13 @@ pub fn calibrate(folder: Path, technician: Str) -> Bool fails journal.Failure | 
     }
   }
 
+  // A piped session doesn't commit in silence after it has left out a line.
+  claim before Calibration.commit(_) {
+    Terminal.is_terminal(:input) returned true
+      or ((after requests.parse(_) failed _ { Stderr.write returned :done })
+        and after Calibration.record(_, _) failed _ { Stderr.write returned :done })
+  }
+
   // A print that's lost would change the exit code to 101.
   claim never uses Console except [io.write_stdout]
 
