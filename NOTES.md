@@ -55,7 +55,8 @@
   trillion either way. `1.0000` and `1e-3` are accepted.
 - A frame's name is one word with no `=`, and its case matters. Frames can't be removed or renamed.
 - If an edit can't be journaled, or standard output fails before the commit, the session is
-  discarded, and exits with 3.
+  discarded, and exits with 3. So is a piped session at its `commit anyway`, if standard error
+  couldn't take one of its rejections.
 - A session counts from the time of its commit. If the clock was set back, a date stops at the first
   commit that's stamped later. `compare` warns if the commit on either side of that cut is stamped
   out of order, or if the first one that's left out is stamped in the future. A wrong clock that

@@ -73,6 +73,7 @@ fn main() -> u8 {
       points.UnknownSession(session) => report_error(1, "there's no session {session.number}")
       journal.Failure(failure) =>
         report_error(if failure is :commit_unknown(_) { 4 } else { 3 }, "{failure}")
+      console.LostReport(_) => report_error(3, "a rejected line couldn't be reported")
       io.Error(reason) => report_error(3, "{reason}")
     }
   }

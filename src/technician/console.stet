@@ -9,8 +9,12 @@ import ./requests { Mistake }
 
 type Decision = commit | cancel(reason: Text)
 
+// Standard error didn't take the news that a line was rejected.
+pub data LostReport {}
+
 // Returns whether the session was committed.
-pub fn calibrate(folder: Path, technician: Str) -> Bool fails journal.Failure | io.Error {
+pub fn calibrate(folder: Path, technician: Str) -> Bool
+    fails journal.Failure | io.Error | LostReport {
   // Once it's committed, nothing can make it look as if it wasn't, or a script would repeat it.
   claim (succeeds and result) == (Calibration.commit returned _)
 
@@ -43,6 +47,11 @@ pub fn calibrate(folder: Path, technician: Str) -> Bool fails journal.Failure | 
     Terminal.is_terminal(:input) returned true
       or ((after requests.parse(_) failed _ { Stderr.write returned :done })
         and after Calibration.record(_, _) failed _ { Stderr.write returned :done })
+  }
+
+  // Nor does a later report make up for one that was lost.
+  claim before Calibration.commit(_) {
+    Terminal.is_terminal(:input) returned true or report_rejection never failed
   }
 
   // A print that's lost would change the exit code to 101.
@@ -78,19 +87,29 @@ fn discard(take session: Calibration, reason: Str) {
   session.cancel() catch failure { io.print_error("the cancel wasn't journaled: {failure}") }
 }
 
-fn take_requests(edit session: Calibration) -> Decision fails journal.Failure | io.Error {
+fn take_requests(edit session: Calibration) -> Decision
+    fails journal.Failure | io.Error | LostReport {
   say("session {session.number} is open: add, jog or limit frames, then commit or cancel")
   is_piped = not Terminal.is_terminal(:input)
-  var input = io.stdin(), line_number = 0, has_rejection = false
+  var input = io.stdin(), line_number = 0, has_rejection = false, has_lost_report = false
   while input.read_line() is some(line) {
+    invariant has_lost_report or report_rejection never failed
+    invariant has_lost_report or after requests.parse(_) failed _ { Stderr.write returned :done }
+    invariant has_lost_report
+      or after Calibration.record(_, _) failed _ { Stderr.write returned :done }
+
     line_number += 1
     decision = answer(edit session, line, has_rejection) catch Mistake(mistake) {
-      report_rejection(line_number, mistake.message)
+      report_rejection(line_number, mistake.message) catch _ { has_lost_report = true }
       has_rejection = true
       continue
     }
 
-    if is_piped and decision is some(:commit) { return commit_if_last(edit input, line_number) }
+    if is_piped and decision is some(:commit) {
+      if has_lost_report { fail LostReport {} }
+      return commit_if_last(edit input, line_number)
+    }
+
     if decision is some(made) { return made }
   }
 
@@ -104,15 +123,20 @@ fn commit_if_last(edit input: io.Reader, commit_line: Int) -> Decision fails io.
     line_number += 1
     is_skipped = (requests.parse(line) is none) catch _ { false }
     if is_skipped { continue }
-    report_rejection(line_number, "nothing may follow the commit on line {commit_line}")
+    reason = "nothing may follow the commit on line {commit_line}"
+    report_rejection(line_number, reason) catch _ {}  // The exit code says that it's discarded.
     return :cancel("a line followed its commit")
   }
 
   :commit
 }
 
-fn report_rejection(line_number: Int, reason: Str) {
-  io.print_error("line {line_number} is rejected: {reason}")
+fn report_rejection(line_number: Int, reason: Str) fails LostReport {
+  claim if succeeds { Stderr.write returned :done }
+
+  // print_error makes what was typed safe to show, but doesn't tell whether it was written.
+  if Stderr.write("line {line_number} is rejected: ") is :failed(_) { fail LostReport {} }
+  io.print_error(reason)
 }
 
 // Carries out one line, and returns none if the session goes on.
