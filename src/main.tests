@@ -248,6 +248,17 @@ test "any lines around a commit end a session as a plain model says" (
   with_cell(() => check_input(before + [commit] + after, is_piped: each(true, false)))
 }
 
+test "a name that only looks like a frame's can't be added" with scenarios {
+  with_cell(() => {
+    (name, code) = each(("vi\u{200b}se", "U+200B"), ("v\u{456}se", "U+0456"))
+    result = calibrate("add {name} x=1:0..2\n{two_jogs}commit anyway\n")
+    expect (result.exit_code, result.stderr)
+      == (0, "line 1 is rejected: a new frame's name has to be ASCII, but this one has {code}\n")
+    expect output_of("show") == jogged_offsets
+    expect run_command("cell history {name}").exit_code == 1
+  })
+}
+
 test "one frame is shown with its limits" with scenarios {
   with_cell(() => {
     expect calibrate("limit vise y=-1..1\ncommit").exit_code == 0
