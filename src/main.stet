@@ -19,6 +19,14 @@ claim never uses wal.open_blocking except [journal.open]
 claim never uses wal.open except [journal.open]
 claim never uses wal.open_existing except [journal.open]
 
+// No frame is added under a name that could pass for another. A replay isn't held to this, since a
+// journal may have older names.
+claim before journal.save(_, _, _, event) {
+  if event is :change(made) and made.change is :add(_, _) {
+    made.frame.chars.all(c => c is '!'..='~' and c != '=')
+  }
+}
+
 // Keeps a robot cell's frame offsets, in a journal in the folder CELL.
 data Options { cell: cli.File, command: Command }
 Options is cli.Cli { cell as "CELL", command as "COMMAND" }

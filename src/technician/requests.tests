@@ -36,6 +36,28 @@ test "each mistake says what's wrong" {
   expect mistake_in([0xff]) == "the line isn't UTF-8"
 }
 
+type Ascii = u8 where it < 128
+
+test "a new frame's name may have any printable ASCII character but '=' and the space" {
+  code = u8(each(0..128))
+  is_allowed = 33 <= code <= 126 and code != '='
+  expect (mistake_in(concat(["add a", [code], "b x=0:0..1"])) == "accepted") == is_allowed
+}
+
+type Foreign = Char where Int(it) >= 128
+
+test "whatever else is wrong with an add, it's told its name's first character outside ASCII" (
+  start: List<Ascii>,
+  first: Foreign,
+  rest: Text,
+) {
+  name = concat([start.filter(byte => not byte.is_space()), "{first}{rest}"])
+  message = mistake_in(concat(["add ", name, each(" x=0:0..1", " x=0", "")]))
+  (_, some(digits)) = message.cut_text("U+") else panic("no character is named in: {message}")
+  expect digits.size >= 4 and digits == digits.upper_ascii()
+  expect digits.parse_digits(16) == u64(Int(first))
+}
+
 test "a number is never rounded or guessed at" {
   number =
     each("", "0.0001", "1,5", "nan", "--1", "1mm", "1000000000000.001", "99999999999999999999")
