@@ -7,9 +7,6 @@
   make sense together", so a plain `commit` is then refused, and it takes `commit anyway`.
 - **Are rotations composed?** Here they aren't. All six axes are added separately, and angles don't
   wrap around, so a frame that sits near 180 degrees needs limits such as 175..185.
-- **Should names that look alike be one frame?** Here names are compared byte by byte. A pasted
-  `vise` with an invisible character in it can be added as a second frame, and never removed.
-  Names could be limited to ASCII instead.
 - **Do technicians have logins of their own?** Here only the user who ran the first session can read
   or write the log, unless its permissions are changed by hand.
 - **Should a full disk keep the offsets from being shown?** Here it does, if a crash cut off the last
@@ -26,6 +23,8 @@
 7. A session that exits with 0 is committed, and one that exits with 1, 2 or 3 isn't.
 8. If a piped session exits with 0, each request in its input was either applied or reported as
    rejected. Any standard input that isn't a terminal counts as piped.
+9. Every journal that opened before still opens, with the same offsets. So the limit on names is for
+   new frames, and never for a replay.
 
 ## Other rules that a user would notice
 - `show`, `history` and `compare` work while a session is open, and see only committed offsets.
@@ -53,7 +52,9 @@
 - Limits include their ends, and apply after each correction, not just at the commit.
 - A number that needs more than three decimal places is rejected, never rounded. So is one beyond a
   trillion either way. `1.0000` and `1e-3` are accepted.
-- A frame's name is one word with no `=`, and its case matters. Frames can't be removed or renamed.
+- A frame's name is compared byte by byte, so its case matters. Frames can't be removed or renamed.
+- An `add` whose name has a character outside ASCII is told the first one, as in `U+200B`, whatever
+  else is wrong with the line, so long as it's UTF-8.
 - If an edit can't be journaled, or standard output fails before the commit, the session is
   discarded, and exits with 3. So is a piped session at its `commit anyway`, if standard error
   couldn't take one of its rejections.

@@ -43,6 +43,10 @@ effect when the input ends, so **a program that drives a session has to close it
 lines and comments may follow it. Any other line, even `cancel`, is rejected, and the session is
 discarded with exit code 1. If the rest can't be read, it's discarded with 3.
 
+A new frame's name may only have printable ASCII characters other than `=` and the space, so that
+none can hide an invisible or look-alike one. A frame that a journal already holds under another
+name can still be jogged, limited, shown and compared. Technicians' names needn't be ASCII.
+
 The axes are `x`, `y` and `z` in millimeters, and `rx`, `ry` and `rz` in degrees, with up to three
 decimal places. In `compare`, a date means the end of that day in UTC. A time such as
 `2027-01-06T14:00:00-05:00` works too.

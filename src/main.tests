@@ -5,6 +5,8 @@ import sim
 import system { FakeDisk, FakeEnv, FakeStdout }
 import time
 import unix { FakeStderr, FakeTerminal }
+import model/frames { Limits, Offset }
+import model/ledger { Edit }
 import server/scenarios {
   CommandResult, HostProcess, becomes_true, main_host, check_all_or_nothing, check_concurrent,
   move_clock, power_loss, run_command, set_disk_fault, start_command, read_file_bytes, remove_file,
@@ -256,6 +258,31 @@ test "a name that only looks like a frame's can't be added" with scenarios {
       == (0, "line 1 is rejected: a new frame's name has to be ASCII, but this one has {code}\n")
     expect output_of("show") == jogged_offsets
     expect run_command("cell history {name}").exit_code == 1
+  })
+}
+
+// Journals a session that adds a frame, under a name that the command may no longer accept.
+fn add_to_journal(name: Str) {
+  var session = journal.begin("cell", "ann")
+  limits = Limits { high: Offset { x: 2 } }
+  _ = session.record(Edit { frame: name, change: :add(Offset { x: 1 }, limits) }) catch e {
+    session.cancel()
+    fail e
+  }
+
+  session.commit()
+}
+
+test "a frame that the journal has under a name outside ASCII is still of use" with scenarios {
+  with_cell(() => {
+    name = each("vi\u{200b}se", "\u{e9}tau")
+    main_host().run_function(() => add_to_journal(name))
+    lines = "limit {name} x=0..5\njog {name} x=3\ncommit\n"
+    expect run_command("cell session zo\u{eb}", input: lines).exit_code == 0
+    expect words_of("show").has("{name} 4.000 0.000 0.000 0.000 0.000 0.000")
+    expect words_of("show {name}").has("high limit 5.000 0.000 0.000 0.000 0.000 0.000")
+    expect words_of("history {name}").has("session 3 by zo\u{eb}, committed at")
+    expect words_of("compare 2 3").has("{name} change 3.000 0.000 0.000 0.000 0.000 0.000")
   })
 }
 

@@ -14,9 +14,14 @@ fn expected(usage: Str) -> Mistake { Mistake { message: "expected {usage}" } }
 
 // Returns none for a blank line or a comment.
 pub fn parse(line: [u8]) -> Request? fails Mistake {
+  claim if succeeds and result is some(:change(wanted)) and wanted.change is :add(_, _) {
+    wanted.frame.chars.all(c => c is '!'..='~' and c != '=')
+  }
+
   if line.trim().starts_with("#") { return none }
   text = line.utf8() else fail Mistake { message: "the line isn't UTF-8" }
   words = text.words().list()
+  if words is ["add", name, ..] { check_new_name(name) }
   match words {
     [] => none
     ["commit"] => :commit
@@ -32,7 +37,19 @@ pub fn parse(line: [u8]) -> Request? fails Mistake {
   }
 }
 
+// Other characters can be invisible, or look like ASCII ones. Only an add is checked, since a
+// journal may already have such names.
+fn check_new_name(name: Str) fails Mistake {
+  claim succeeds == name.chars.all(c => Int(c) <= 127)
+
+  foreign = name.chars.first_where(c => Int(c) > 127) else return
+  code = Int(foreign).hex(4).upper_ascii()
+  fail Mistake { message: "a new frame's name has to be ASCII, but this one has U+{code}" }
+}
+
 fn change_to(name: Str, take change: Change) -> Request fails Mistake {
+  claim if succeeds { name.chars.all(c => c >= '!' and c != '=' and Int(c) != 127) }
+
   // With `=`, it's most likely an axis that was typed where the name belongs.
   if name.chars.any(c => c == '=' or c.is_space() or c.is_unsafe_to_print()) {
     fail Mistake { message: "a frame's name can't have '=', a space or a control character" }
