@@ -3,8 +3,6 @@
 ## Open questions about the spec
 - **Where do frames and their limits come from?** The spec doesn't say. Here a session adds them,
   and each frame has its own limits, which are journaled like any correction.
-- **May a session be committed after one of its corrections was rejected?** Its corrections "only
-  make sense together", so a plain `commit` is then refused, and it takes `commit anyway`.
 - **Are rotations composed?** Here they aren't. All six axes are added separately, and angles don't
   wrap around, so a frame that sits near 180 degrees needs limits such as 175..185.
 - **Do technicians have logins of their own?** Here only the user who ran the first session can read
@@ -25,6 +23,7 @@
    rejected. Any standard input that isn't a terminal counts as piped.
 9. Every journal that opened before still opens, with the same offsets. So the limit on names is for
    new frames, and never for a replay.
+10. After a rejected line, nothing but `commit anyway` commits that session.
 
 ## Other rules that a user would notice
 - `show`, `history` and `compare` work while a session is open, and see only committed offsets.

@@ -102,6 +102,8 @@ Proved of the commands:
 - A session only commits after a line that reads as a commit. `main` returns 0 for a session if its
   commit succeeded, and not otherwise. That the process then exits with 0, even if its output is
   lost, is only tested, as are the other exit codes.
+- Once a line has been rejected, a session doesn't commit without a line that reads as
+  `commit anyway`.
 
 The compiler checks that only one function opens the log to write and only one appends to it, and
 each has to be handed the lock.
@@ -114,7 +116,6 @@ Only tested:
   tests pause a commit, and a reader, at each file operation.
 - That a slow or suspended reader doesn't hold up a session.
 - That only one session is open at a time, which rests on a file lock.
-- That a plain `commit` is refused after a rejected line.
 - That `compare` warns when a wrong clock has stamped the commits around a date out of order.
 - Reading the typed lines and dates, and all that's printed, including the lines of `history`.
 

@@ -250,6 +250,16 @@ test "any lines around a commit end a session as a plain model says" (
   with_cell(() => check_input(before + [commit] + after, is_piped: each(true, false)))
 }
 
+test "no line makes a session forget a rejection" with scenarios {
+  rejected = each(Typed.too_far, Typed.nonsense)
+  with_cell(() => check_input([rejected, each(Typed.all), :commit], is_piped: each(true, false)))
+}
+
+test "no run of lines makes a session forget a rejection" (between: TypedLines) with scenarios {
+  input = [Typed.too_far].list() + between + [Typed.commit]
+  with_cell(() => check_input(input, is_piped: each(true, false)))
+}
+
 test "a name that only looks like a frame's can't be added" with scenarios {
   with_cell(() => {
     (name, code) = each(("vi\u{200b}se", "U+200B"), ("v\u{456}se", "U+0456"))

@@ -23,6 +23,11 @@ pub fn calibrate(folder: Path, technician: Str) -> Bool
     any requests.parse(_) returned request { request is some(:commit | :commit_anyway) }
   }
 
+  // Once a line has been rejected, for any reason, only `commit anyway` commits the session.
+  claim before Calibration.commit(_) {
+    not was_any_rejected() or requests.parse returned some(:commit_anyway)
+  }
+
   // Unless it's typed at a terminal, all of the input is read before a commit.
   claim before Calibration.commit(_) {
     Terminal.is_terminal(:input) returned true or last io.Reader.read_line returned none
@@ -80,6 +85,10 @@ pub fn calibrate(folder: Path, technician: Str) -> Bool
   }
 }
 
+spec fn was_any_rejected() -> Bool {
+  requests.parse failed _ or Calibration.record failed _ or report_rejection called
+}
+
 fn say(line: Str) fails io.Error { io.write_stdout("{line}\n") }
 
 fn discard(take session: Calibration, reason: Str) {
@@ -93,6 +102,7 @@ fn take_requests(edit session: Calibration) -> Decision
   is_piped = not Terminal.is_terminal(:input)
   var input = io.stdin(), line_number = 0, has_rejection = false, has_lost_report = false
   while input.read_line() is some(line) {
+    invariant has_rejection or not was_any_rejected()
     invariant has_lost_report or report_rejection never failed
     invariant has_lost_report or after requests.parse(_) failed _ { Stderr.write returned :done }
     invariant has_lost_report
