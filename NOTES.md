@@ -1,14 +1,7 @@
 # Notes
 
 ## Open questions about the spec
-- **Where do frames and their limits come from?** The spec doesn't say. Here a session adds them,
-  and each frame has its own limits, which are journaled like any correction.
-- **Are rotations composed?** Here they aren't. All six axes are added separately, and angles don't
-  wrap around, so a frame that sits near 180 degrees needs limits such as 175..185.
-- **Do technicians have logins of their own?** Here only the user who ran the first session can read
-  or write the log, unless its permissions are changed by hand.
-- **Should a full disk keep the offsets from being shown?** Here it does, if a crash cut off the last
-  commit, since that can't be made safe. The commit could be shown with a warning instead.
+None.
 
 ## Rules that must always hold
 1. After a restart, each session is there completely or not at all.
@@ -26,6 +19,9 @@
 10. After a rejected line, nothing but `commit anyway` commits that session.
 
 ## Other rules that a user would notice
+- Sessions add frames. Each frame has its own limits, which are journaled like any correction.
+- Rotations add per axis, and don't wrap, so a frame near 180 degrees needs limits such as 175..185.
+- A cell is run from one login. Only the user who ran the first session can read or write the log.
 - `show`, `history` and `compare` work while a session is open, and see only committed offsets.
   `history` calls that session "unfinished", as it does one that a crash cut off, and may list an
   edit of it that's still being written.
@@ -33,7 +29,8 @@
   didn't name when it started. It reads the log again, and a session's next write waits for that.
 - Offsets that were shown as committed are never taken back by a power cut. So if the log ends in a
   commit that `last-commit` doesn't name yet, a reader first recovers the log and updates that file.
-  That takes the right to write, and may take room for a copy of the log. Without them it exits with 3.
+  That takes the right to write, and may take room for a copy of the log. Without them it exits with 3,
+  even on a full disk.
 - A recovery moves a half-written end of the log to `journal.torn`, and says so on standard error.
 - If `last-commit` can't be updated, the command warns and goes on. Until it's updated, the loss of
   a later commit than the one that it names isn't noticed.
