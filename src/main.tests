@@ -260,6 +260,68 @@ test "no run of lines makes a session forget a rejection" (between: TypedLines) 
   with_cell(() => check_input(input, is_piped: each(true, false)))
 }
 
+// Checks a session's exit code, its output after the first line, and a part of its errors.
+fn check_session(number: Int, technician: Str, input: Str, expected: CommandResult) {
+  result = run_command("cell session {technician}", input: input)
+  expect result.exit_code == expected.exit_code
+  expect result.stdout == "session {number} {opened}{expected.stdout}"
+  expect result.stderr.contains(expected.stderr)
+}
+
+fn answer_for(name: Str, x: Str, z: Str) -> Text {
+  "{name} x={x} y=0.000 z={z} rx=0.000 ry=0.000 rz=0.000\n"
+}
+
+test "a run of piped sessions leaves only the whole ones" with scenarios {
+  with_empty_disk(() => {
+    setup = "add vise x=500:495..505\nadd tool z=100:99..101\ncommit\n\n# checked twice\n"
+    check_session(1, "ann", setup, CommandResult {
+      stdout: answer_for("vise", "500.000", "0.000")
+        + answer_for("tool", "0.000", "100.000")
+        + "session 1 is committed\n",
+    })
+
+    check_session(2, "bob", "jog vise x=1\ncommit\njog tool z=0.5\ncommit\n", CommandResult {
+      exit_code: 1,
+      stdout: answer_for("vise", "501.000", "0.000"),
+      stderr: "line 3 is rejected: nothing may follow the commit on line 2",
+    })
+
+    expect output_of("compare 1 2") == "no offset differs\n"
+    check_session(3, "bob", "jog vise x=9\njog vise x=1\ncommit\n", CommandResult {
+      exit_code: 1,
+      stdout: answer_for("vise", "501.000", "0.000"),
+      stderr: "anyway",
+    })
+
+    second_thoughts = "jog vise x=9\njog vise x=2\ncommit anyway\n# no, wait\ncancel\n"
+    check_session(4, "bob", second_thoughts, CommandResult {
+      exit_code: 1,
+      stdout: answer_for("vise", "502.000", "0.000"),
+      stderr: "line 5 is rejected: nothing may follow the commit on line 3",
+    })
+
+    pasted = "add vi\u{200b}se x=1:0..2\ncommit\n"
+    check_session(5, "cy", pasted, CommandResult { exit_code: 1, stderr: "U+200B" })
+
+    retyped = "add v\u{456}se x=1:0..2\ncommit\nadd jig_2.b x=1:0..2\njog tool z=0.5\ncommit anyway"
+    check_session(6, "zo\u{eb}", retyped, CommandResult {
+      stdout: answer_for("jig_2.b", "1.000", "0.000")
+        + answer_for("tool", "0.000", "100.500")
+        + "session 6 is committed\n",
+      stderr: "U+0456",
+    })
+
+    expect output_of("show") == """
+      frame          x      y        z     rx     ry     rz
+      jig_2.b    1.000  0.000    0.000  0.000  0.000  0.000
+      tool       0.000  0.000  100.500  0.000  0.000  0.000
+      vise     500.000  0.000    0.000  0.000  0.000  0.000
+
+      """
+  })
+}
+
 test "a name that only looks like a frame's can't be added" with scenarios {
   with_cell(() => {
     (name, code) = each(("vi\u{200b}se", "U+200B"), ("v\u{456}se", "U+0456"))
