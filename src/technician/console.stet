@@ -33,18 +33,16 @@ pub fn calibrate(folder: Path, technician: Str) -> Bool
     Terminal.is_terminal(:input) returned true or last io.Reader.read_line returned none
   }
 
-  // No line that was read is passed over, and nor is a cancel or an edit that it holds.
+  // No line that was read is passed over, nor is a cancel or an edit that it holds.
   claim before Calibration.commit(_) {
-    every io.Reader.read_line(_, _) returned input {
-      if input is some(line) { requests.parse(line) called }
-    }
+    after io.Reader.read_line(_, _) returned some(line) { requests.parse(line) called }
   }
 
   claim before Calibration.commit(_) {
-    every requests.parse(_) returned request {
-      request is not some(:cancel)
-        and if request is some(:change(wanted)) { Calibration.record(_, wanted) called }
-    }
+    requests.parse never returned some(:cancel)
+      and after requests.parse(_) returned some(:change(wanted)) {
+        Calibration.record(_, wanted) called
+      }
   }
 
   // A piped session doesn't commit in silence after it has left out a line.
