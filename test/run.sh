@@ -44,3 +44,20 @@ commits=$(cat racer? | grep -c 'is committed')
 refusals=$(cat racer? | grep -c 'another session is open' || true)
 [ $((commits + refusals)) = 8 ] || fail "a session ended in some other way: $(cat racer?)"
 expect_vise_x "500.00$commits"
+
+# However far behind a commit a correction is, in a pipe or in a file, it's noticed.
+awk 'BEGIN {
+  print "jog vise x=1\ncommit"
+  for (i = 0; i < 100000; i++) print "# checked"
+  print "jog vise x=1"
+}' > lines
+for way in pipe file; do
+  code=0
+  case $way in
+    pipe) cat lines | "$PROGRAM" cell session bob > /dev/null 2> refusal || code=$? ;;
+    file) "$PROGRAM" cell session bob < lines > /dev/null 2> refusal || code=$? ;;
+  esac
+  [ "$code" = 1 ] || fail "a line after the commit in a $way gave exit code $code"
+  grep -q 'line 100003 is rejected: nothing may follow the commit on line 2' refusal
+  expect_vise_x "500.00$commits"
+done
