@@ -104,6 +104,14 @@ Proved of the commands:
   lost, is only tested, as are the other exit codes.
 - Once a line has been rejected, a session doesn't commit without a line that reads as
   `commit anyway`.
+- A piped session only commits after its input has ended, and never if it holds a `cancel`.
+- Before a commit, each line that was read has been parsed, and each edit tried. That a line which
+  is repeated counts each time is only tested.
+- A piped session that has left out an edit, or a line that it couldn't parse, only commits if
+  standard error has since taken a write, and none of its rejections was lost. What they say is only
+  tested.
+- A frame is only ever added under a name of printable ASCII characters other than `=` and the space.
+  That all such names are accepted is only tested.
 
 The compiler checks that only one function opens the log to write and only one appends to it, and
 each has to be handed the lock.
@@ -116,6 +124,9 @@ Only tested:
   tests pause a commit, and a reader, at each file operation.
 - That a slow or suspended reader doesn't hold up a session.
 - That only one session is open at a time, which rests on a file lock.
+- That only blank lines and comments may follow a piped commit, and that one at a terminal doesn't
+  wait. The tests compare drawn inputs with a plain model.
+- That a frame with an older name outside ASCII can still be used.
 - That `compare` warns when a wrong clock has stamped the commits around a date out of order.
 - Reading the typed lines and dates, and all that's printed, including the lines of `history`.
 
