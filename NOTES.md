@@ -17,14 +17,20 @@ None.
 9. Every journal that opened before still opens, with the same offsets. So the limit on names is for
    new frames, and never for a replay.
 10. After a rejected line, nothing but `commit anyway` commits that session.
+11. An accepted revert leaves what it covers exactly as it was before session N, and changes nothing
+    else. A rejected one changes nothing.
+12. A revert never overwrites a value or a pair of limits that differs from what session N left.
+13. A revert never rewrites the past: earlier sessions' history and comparisons stay as they were.
+14. Any committed session can be reverted, however old its journal and whatever its frames are
+    called. A journal with many reverts opens about as fast as one with as many jogs.
 
 ## Other rules that a user would notice
 - Sessions add frames. Each frame has its own limits, which are journaled like any correction.
 - Rotations add per axis, and don't wrap, so a frame near 180 degrees needs limits such as 175..185.
 - A cell is run from one login. Only the user who ran the first session can read or write the log.
-- `show`, `history` and `compare` work while a session is open, and see only committed offsets.
-  `history` calls that session "unfinished", as it does one that a crash cut off, and may list an
-  edit of it that's still being written.
+- `show`, `history`, `sessions` and `compare` work while a session is open, and see only committed
+  offsets. `history` and `sessions` call that session "unfinished", as they do one that a crash cut
+  off, and may list an edit of it that's still being written.
 - Readers don't hold up a session. The exception is a reader that finds a commit which `last-commit`
   didn't name when it started. It reads the log again, and a session's next write waits for that.
 - Offsets that were shown as committed are never taken back by a power cut. So if the log ends in a
@@ -54,6 +60,11 @@ None.
 - If an edit can't be journaled, or standard output fails before the commit, the session is
   discarded, and exits with 3. So is a piped session at its `commit anyway`, if standard error
   couldn't take one of its rejections.
+- A revert's N is written in digits alone. Any such number that isn't a committed session's, however
+  large, is told that it isn't committed. Every word after it is taken for a frame's name.
+- A revert is journaled whole, so after a crash it's in the history of all of its frames or of none.
+- In `sessions`, a revert has edited the frames that it changed, and not those that stay. An edit
+  counts even if it moved nothing, or its session was discarded.
 - A session counts from the time of its commit. If the clock was set back, a date stops at the first
   commit that's stamped later. `compare` warns if the commit on either side of that cut is stamped
   out of order, or if the first one that's left out is stamped in the future. A wrong clock that
