@@ -24,6 +24,7 @@ END
 out/offsets cell show                            # every frame's committed offset
 out/offsets cell show vise                       # one frame, with its limits
 out/offsets cell history vise                    # every edit, and what became of its session
+out/offsets cell sessions                        # every session, and the frames that it edited
 out/offsets cell compare 2027-01-06 2027-01-07   # what changed between two dates
 out/offsets cell compare 1 2                     # or between the ends of two sessions
 ```

@@ -35,6 +35,7 @@ type Command =
   | session(technician: Technician)  // calibrate, by the lines on standard input
   | show(frame: Text?)               // print the offsets, or one frame's with its limits
   | history(frame: Text)             // print every edit of a frame
+  | sessions                         // list every session, with the frames that it edited
   // print what changed between two dates, times or session numbers
   | compare(from: Point, to: Point)
 
@@ -47,6 +48,7 @@ fn run(cell: Path, command: Command) -> u8 {
     :session(technician) => return if console.calibrate(cell, technician) { 0 } else { 1 }
     :show(frame) => reports.show(journal.read(cell), frame)
     :history(frame) => reports.history(journal.read(cell), frame)
+    :sessions => reports.sessions(journal.read(cell))
     :compare(from, to) => compare(journal.read(cell), from, to)
   }
 

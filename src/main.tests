@@ -383,9 +383,21 @@ test "an open session keeps out another, and readers see the last commit" with s
   })
 }
 
+test "the sessions can be listed while one is open" with scenarios {
+  with_cell(() => {
+    _session = session_under_way()
+    expect words_of("sessions") == [
+      "session 1 by ann, committed at",
+      "edited gripper vise",
+      "session 2 by bob, unfinished, so not applied",
+      "edited gripper vise",
+    ]
+  })
+}
+
 test "a wrong folder, frame or technician is an error" with scenarios {
   with_cell(() => {
-    expect run_command("cel show")
+    expect run_command("cel {each("show", "sessions")}")
       == CommandResult { exit_code: 3, stderr: "offsets: that folder has no journal\n" }
     expect run_command("cell {each("show", "history")} vice")
       == CommandResult { exit_code: 1, stderr: "offsets: there's no frame named vice\n" }
@@ -545,7 +557,7 @@ fn damage_report(detail: Str) -> CommandResult {
   CommandResult { exit_code: 3, stderr: "offsets: the journal is damaged: {detail}\n" }
 }
 
-const every_command = ["show", "history vise", "compare 0 1", "session cy"]
+const every_command = ["show", "history vise", "sessions", "compare 0 1", "session cy"]
 
 test "a log that has a session's edits, but has lost its commit, is refused" with scenarios {
   with_cell(() => {
@@ -970,7 +982,7 @@ const every_reader = ["show", "history vise", "compare 1 9999-12-31"]
 test "wherever a reader stalls, an open session goes on, and the reader sees a whole commit"
     with scenarios {
   with_cell(() => {
-    reader = each(every_reader)
+    reader = each(every_reader[..] + ["sessions"])
     operation = each(1..=max_reader_operations)
     session = session_under_way()
     before = run_command("cell {reader}")
@@ -1003,6 +1015,28 @@ test "wherever a reader stalls, a new session can begin and end" with scenarios 
     if operation == max_reader_operations { expect has_ended is none }
     expect has_ended != false
     expect result.exit_code == 0 and (result == before or result == run_command(reader))
+  })
+}
+
+// Unlike the other readers, this one has something to show of a session that has only just begun.
+test "wherever the list of sessions stalls, it has a new session as it stood at some time"
+    with scenarios {
+  with_cell(() => {
+    before = output_of("sessions")
+    (listed, _) = sim.pause_at_file_operation(
+      each(1..=max_reader_operations),
+      1m,
+      () => output_of("sessions"),
+      _ => {
+        session = start_command("cell session cy")
+        finish_with(session, "{two_jogs}commit\n")
+        expect session.wait_for_exit(10s) == 0
+      },
+    )
+
+    begun = "{before}session 2 by cy, unfinished, so not applied\n"
+    stages = [before, begun, "{begun}  edited vise\n", "{begun}  edited gripper vise\n"]
+    expect stages.has(listed) or listed == output_of("sessions")
   })
 }
 

@@ -3,7 +3,7 @@ pub module
 
 import unicode
 import model/frames { Axis, Offset }
-import model/ledger { Change, Excerpt, Ledger, Outcome }
+import model/ledger { Change, Excerpt, Ledger, Outcome, Session }
 import ./points { Point }
 
 pub data UnknownFrame { name: Text }
@@ -29,7 +29,7 @@ pub fn history(state: Ledger, name: Str) -> Text fails UnknownFrame {
   if excerpts.is_empty() { fail UnknownFrame { name } }
   var report = ""
   for Excerpt { number, session } in excerpts {
-    report.add("session {number} by {session.technician}, {describe_outcome(session.outcome)}\n")
+    report.add("{describe_session(number, session)}\n")
     for step in session.steps {
       report.add("  {step.at} {describe_change(step.made.change)}\n")
     }
@@ -37,6 +37,19 @@ pub fn history(state: Ledger, name: Str) -> Text fails UnknownFrame {
     if session.outcome is :committed(_) and session.steps.last() is some(last) {
       report.add("  result {describe(last.offset)}\n")
     }
+  }
+
+  report
+}
+
+// Lists every session, oldest first, with the frames that it edited.
+pub fn sessions(state: Ledger) -> Text {
+  var report = ""
+  for index, session in state.sessions {
+    report.add("{describe_session(index + 1, session)}\n")
+    var edited = Set<Text>()
+    for step in session.steps { edited.add(step.made.frame) }
+    if not edited.is_empty() { report.add("  edited {edited.keys().sorted().join(" ")}\n") }
   }
 
   report
@@ -61,6 +74,10 @@ pub fn compare(state: Ledger, first: Point, second: Point) -> Text fails points.
 
 internal fn describe(offset: Offset) -> Text {
   Axis.all.map(axis => "{axis.name}={offset.on(axis)}").join(" ")
+}
+
+fn describe_session(number: Int, session: Session) -> Text {
+  "session {number} by {session.technician}, {describe_outcome(session.outcome)}"
 }
 
 fn describe_outcome(outcome: Outcome) -> Text {

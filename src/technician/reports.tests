@@ -61,6 +61,31 @@ test "a frame that was never committed has a history, but no offset" {
   expect show(state, "clamp") fails UnknownFrame { name: "clamp" }
 }
 
+test "every session is listed, with each frame that it edited" {
+  script = """
+    {three_days}
+    2027-01-07T08:00:00Z begin
+    2027-01-07T08:01:00Z commit
+    2027-01-07T09:00:00Z begin
+    2027-01-07T09:01:00Z jog table z=0
+    """
+
+  expect sessions(ledger_of(script)) == """
+    session 1 by ann, committed at 2027-01-04T08:03:00.000Z
+      edited table vise
+    session 2 by ann, canceled, so not applied
+      edited clamp vise
+    session 3 by ann, committed at 2027-01-06T00:00:00.000Z
+      edited gripper vise
+    session 4 by ann, committed at 2027-01-07T08:01:00.000Z
+    session 5 by ann, unfinished, so not applied
+      edited table
+
+    """
+
+  expect sessions(Ledger.new()) == ""
+}
+
 fn compared(script: Str, first: Str, second: Str) -> Text {
   compare(
     ledger_of(script),
