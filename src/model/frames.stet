@@ -49,6 +49,8 @@ pub fn Offset.set(edit self, axis: Axis, value: Component) {
 // The lowest and the highest value that each axis may have.
 pub data Limits { low: Offset = Offset {}, high: Offset = Offset {} }
 
+pub fn Limits.on(self, axis: Axis) -> (Component, Component) { (@low.on(axis), @high.on(axis)) }
+
 pub fn Limits.allow(self, axis: Axis, value: Amount) -> Bool {
   @low.on(axis) <= value <= @high.on(axis)
 }
