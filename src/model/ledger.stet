@@ -14,6 +14,9 @@ pub type Change =
 
 pub data Edit { frame: Text, change: Change }
 
+// Takes back a session's changes to the frames with these names, or to all if there are none.
+pub data Revert { session: Size, names: List<Text> }
+
 pub type Event = begin(technician: Text) | change(Edit) | commit | cancel
 
 // One record of the journal.
@@ -43,6 +46,7 @@ data Draft {
 pub type Ledger {
   pub readonly frames: Map<Text, Frame> = Map(),  // as the last commit left them
   pub readonly sessions: List<Session> = [],      // those that have ended, oldest first
+  changes: List<Changes> = [],                    // what each of those changed
   draft: Draft? = none,
 }
   // The offsets are those that the committed sessions recorded, each to its last step, and owe
@@ -256,6 +260,7 @@ fn Ledger.close(edit self, outcome: Outcome) {
 
   spec before = @entries()
   Draft { technician, began, steps, frames } = @draft.take() else return
+  @changes.push(if outcome is :committed(_) { changes_of(@frames, frames) } else { Changes {} })
   if outcome is :committed(_) {
     for name, frame in frames { @frames[name] = frame }
     prove every name: Text {

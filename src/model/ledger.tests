@@ -99,3 +99,75 @@ test "limits go back as a pair, without their value" {
     and breach == Breach { axis, value: 3, low: 0, high: 2 }
   expect widened.first_conflict(frame_with(axis, 1, -1, 5)) == axis
 }
+
+fn edit_of(frame: Str, take change: Change) -> Event { :change(Edit { frame, change }) }
+
+fn add(name: Str) -> Event {
+  edit_of(
+    name,
+    :add(Offset {}, Limits { low: Offset { x: -5, y: -5 }, high: Offset { x: 5, y: 5 } }),
+  )
+}
+
+fn jog(name: Str, x: Component, y: Component = 0) -> Event { edit_of(name, :jog(Offset { x, y })) }
+
+// Session 2 moves the vise and the tool, and adds the jig. These events follow in session 3.
+fn after_calibration(events: [Event]) -> Ledger {
+  first: List<Event> = [:begin("ann"), add("vise"), add("tool"), add("table"), :commit]
+  second: List<Event> = [
+    :begin("bob"),
+    jog("vise", 1),
+    jog("tool", 2, 2),
+    jog("table", 3),
+    jog("table", -3),
+    add("jig"),
+    jog("jig", 4),
+    :commit,
+    :begin("cy"),
+  ]
+
+  after(first + second + events)
+}
+
+// Returns the offsets that a revert would give.
+fn Ledger.reverted(self, session: Size, names: [Text] = []) -> List<(Text, Offset)> {
+  restored = @preview_revert(Revert { session, names })
+  restored.map((name, each) => (name, each.frame.offset))
+}
+
+test "a revert covers the frames that differ, or those that it names" {
+  ledger = after_calibration([jog("vise", 0, 3)])
+  expect ledger.reverted(2) == [("tool", Offset {}), ("vise", Offset { y: 3 })]
+  expect ledger.reverted(2, ["tool", "tool"]) == [("tool", Offset {})]
+  expect ledger.added_by(2) == ["jig"]
+}
+
+test "only a committed session can be reverted" {
+  ledger = after_calibration([jog("vise", 1), :cancel, :begin("di"), jog("vise", 1), :begin("ed")])
+  expect ledger.reverted(each(0, 3, 4, 5, 6), each([], ["vise"])) fails Obstacle.not_committed
+}
+
+test "a frame that was added, or whose jogs cancel out, has nothing to revert" {
+  ledger = after_calibration([jog("tool", 1)])
+  name = Text(each("jig", "table", "vice"))
+  expect ledger.reverted(2, ["tool", name, "anvil"]) fails Obstacle.nothing_in(found)
+    and found == name
+  expect ledger.reverted(1) fails Obstacle.nothing_to_revert
+  expect ledger.reverted(1, ["vise"]) fails Obstacle.nothing_in("vise")
+}
+
+test "an axis that has changed since is named before one that would be outside its limits" {
+  narrow_tool = edit_of("tool", :limit(:y, 1, 2))
+  names: List<Text> = each([], ["vise", "tool"])
+  expect after_calibration([jog("vise", 1), jog("tool", 1, 1)])
+    .reverted(2, names) fails Obstacle.changed_since("tool", :x)
+  expect after_calibration([jog("vise", 1), narrow_tool])
+    .reverted(2, names) fails Obstacle.changed_since("vise", :x)
+  expect after_calibration([edit_of("vise", :limit(:x, 1, 2)), narrow_tool])
+    .reverted(2, names) fails Obstacle.out_of_limits("tool", Breach { axis: :y, .. })
+}
+
+test "only an axis's present setting can hold up a revert" {
+  ledger = after_calibration([jog("vise", 1), :commit, :begin("di"), jog("vise", -1)])
+  expect ledger.reverted(2, ["vise"]) == [("vise", Offset {})]
+}
