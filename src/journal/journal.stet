@@ -6,7 +6,7 @@ import bytes
 import error
 import io
 import model/frames { Frame }
-import model/ledger { Edit, Entry, Event, Ledger }
+import model/ledger { Edit, Entry, Event, Ledger, Obstacle, Restored, Revert }
 import server/wal
 
 const log_name = "journal"
@@ -276,6 +276,22 @@ pub fn Calibration.record(edit self, wanted: Edit) -> Frame fails ledger.Refusal
   held = lock_to_write(@folder)
   save(held, edit @log, edit @state, :change(wanted)) catch e { fail failure_of(e) }
   frame
+}
+
+// Journals a revert as one entry, and returns the frames that it changed.
+pub fn Calibration.revert(edit self, wanted: Revert) -> Map<Text, Restored>
+    fails Obstacle | Failure {
+  // A revert is only accepted once it's journaled, and one that fails leaves memory as it was.
+  claim if succeeds {
+    any wal.BlockingLog.append(_, record) returned _ { holds(record, :revert(wanted)) }
+  }
+
+  claim if fails { identical(@state, old @state) }
+
+  restored = @state.preview_revert(wanted)
+  held = lock_to_write(@folder)
+  save(held, edit @log, edit @state, :revert(wanted)) catch e { fail failure_of(e) }
+  restored
 }
 
 // Applies the whole session, and returns once that would survive a power failure.

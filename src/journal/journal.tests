@@ -30,6 +30,17 @@ test "a replay gives what was in memory at the commit" {
   expect vise_x() == 1.75
 }
 
+test "a replay gives what a revert left in memory" {
+  begin_with([add_vise, jog_vise(1)]).commit()
+  begin_with([jog_vise(2)]).commit()
+  var session = begin_with([])
+  _ = session.revert(Revert { session: 2, names: [] }) catch _ { panic("nothing is in its way") }
+  in_memory = copy session.state.working_frame("vise")
+  session.commit()
+  expect read("cell").frames.get("vise") == in_memory
+  expect vise_x() == 1
+}
+
 test "a canceled session is journaled, and not applied" {
   begin_with([add_vise]).cancel()
   expect vise_x() is none

@@ -17,7 +17,7 @@ pub data Edit { frame: Text, change: Change }
 // Takes back a session's changes to the frames with these names, or to all if there are none.
 pub data Revert { session: Size, names: List<Text> }
 
-pub type Event = begin(technician: Text) | change(Edit) | commit | cancel
+pub type Event = begin(technician: Text) | change(Edit) | commit | cancel | revert(Revert)
 
 // One record of the journal.
 pub data Entry { at: Moment, event: Event }
@@ -28,8 +28,22 @@ claim every entry: Entry { bytes.try_decode<Entry>(bytes.encode(entry)) == entry
 
 pub type Refusal = no_session | unknown_frame | name_taken | out_of_limits(Breach)
 
-// An edit that was accepted, with the offset that it gave its frame.
-pub data Step { at: Moment, made: Edit, offset: Offset }
+// An edit or a revert that was accepted, with what it gave its frames.
+pub type Action =
+  | change(made: Edit, offset: Offset)
+  | revert(made: Revert, restored: Map<Text, Restored>)
+
+pub data Step { at: Moment, action: Action }
+
+// Returns the offset that the step gave this frame, if it edited it.
+pub fn Step.offset_of(self, name: Str) -> Offset? {
+  match @action {
+    :change(made, offset) => if made.frame == name { offset } else { none }
+    :revert(_, restored) => restored.get(name)?.frame.offset
+  }
+}
+
+pub fn Step.edits(self, name: Str) -> Bool { @offset_of(name) is not none }
 
 pub type Outcome = committed(at: Moment) | canceled(at: Moment) | unfinished
 
@@ -78,7 +92,7 @@ spec fn offset_in(frames: Map<Text, Frame>, name: Str) -> Offset? { frames.get(n
 
 spec fn last_recorded(steps: [Step], name: Str) -> Offset? {
   last = try steps.last()
-  if last.made.frame == name { last.offset } else { last_recorded(steps[..steps.size - 1], name) }
+  last.offset_of(name) else last_recorded(steps[..steps.size - 1], name)
 }
 
 spec fn last_committed(sessions: [Session], name: Str) -> Offset? {
@@ -184,7 +198,7 @@ pub fn Ledger.preview(self, wanted: Edit) -> Frame fails Refusal {
   changed(@working_frame(wanted.frame), wanted.change)
 }
 
-pub fn Ledger.apply(edit self, entry: Entry) fails Refusal {
+pub fn Ledger.apply(edit self, entry: Entry) fails Refusal | Obstacle {
   // An entry that's refused changes nothing, and only a commit changes the cell's frames.
   claim if fails { identical(self, old self) }
   claim if entry.event is not :commit { identical(@frames, old @frames) }
@@ -230,11 +244,18 @@ pub fn Ledger.apply(edit self, entry: Entry) fails Refusal {
     :change(made) => {
       frame = @preview(made)
       edit draft = @draft else fail Refusal.no_session
-      draft.steps.push(Step { at: entry.at, made, offset: frame.offset })
+      draft.steps.push(Step { at: entry.at, action: :change(made, frame.offset) })
       draft.frames[made.frame] = frame
       prove entries_of(@sessions, @draft) == before + [entry]
     }
-    :commit | :cancel if not @is_open() => fail Refusal.no_session
+    :revert(_) | :commit | :cancel if not @is_open() => fail Refusal.no_session
+    :revert(made) => {
+      restored = @preview_revert(made)
+      edit draft = @draft else fail Refusal.no_session
+      for name, each in restored { draft.frames[name] = each.frame }
+      draft.steps.push(Step { at: entry.at, action: :revert(made, restored) })
+      prove entries_of(@sessions, @draft) == before + [entry]
+    }
     :commit => @close(:committed(entry.at))
     :cancel => @close(:canceled(entry.at))
   }
@@ -285,7 +306,7 @@ pub data Excerpt { number: Size, session: Session }
 pub fn Ledger.history(self, name: Str) -> List<Excerpt> {
   // No session that edited the frame is left out, even if it was discarded.
   claim every index, session in @sessions {
-    if session.steps.any(step => step.made.frame == name) {
+    if session.steps.any(step => step.edits(name)) {
       result.any(excerpt => excerpt.number == index + 1)
     }
   }
@@ -297,7 +318,7 @@ pub fn Ledger.history(self, name: Str) -> List<Excerpt> {
   var excerpts = List<Excerpt>()
   for index, session in @sessions {
     invariant every earlier in 0..index {
-      if @sessions[earlier].steps.any(step => step.made.frame == name) {
+      if @sessions[earlier].steps.any(step => step.edits(name)) {
         excerpts.any(excerpt => excerpt.number == earlier + 1)
       }
     }
@@ -308,7 +329,7 @@ pub fn Ledger.history(self, name: Str) -> List<Excerpt> {
 
     invariant every at in 1..excerpts.size { excerpts[at - 1].number < excerpts[at].number }
 
-    steps = session.steps.filter(step => step.made.frame == name)
+    steps = session.steps.filter(step => step.edits(name))
     if steps.is_empty() { continue }
     excerpts.push(Excerpt { number: index + 1, session: Session { ..session, steps } })
   }
@@ -320,7 +341,7 @@ spec fn is_excerpt(excerpt: Excerpt, sessions: [Session], name: Str) -> Bool {
   sessions.get(excerpt.number - 1) is some(whole)
     and excerpt.session.technician == whole.technician
     and excerpt.session.outcome == whole.outcome
-    and excerpt.session.steps == whole.steps.filter(step => step.made.frame == name)
+    and excerpt.session.steps == whole.steps.filter(step => step.edits(name))
     and not excerpt.session.steps.is_empty()
 }
 
@@ -366,6 +387,9 @@ fn record_offsets(edit offsets: Map<Text, Offset>, steps: [Step]) {
       offsets.get(name) == (last_recorded(steps[..index], name) else (old offsets).get(name))
     }
 
-    offsets[step.made.frame] = step.offset
+    match step.action {
+      :change(made, offset) => offsets[made.frame] = offset
+      :revert(_, restored) => for name, each in restored { offsets[name] = each.frame.offset }
+    }
   }
 }

@@ -51,7 +51,7 @@ test "limits apply to the sum of a session's corrections" {
 }
 
 test "entries that make no sense are refused" {
-  expect after([each(add_vise, :commit, :cancel)]) fails Refusal.no_session
+  expect after([each(add_vise, revert(1), :commit, :cancel)]) fails Refusal.no_session
   expect after([:begin("ann"), jog_vise(1)]) fails Refusal.unknown_frame
   expect after([:begin("ann"), add_vise, add_vise]) fails Refusal.name_taken
   expect after([
@@ -170,4 +170,25 @@ test "an axis that has changed since is named before one that would be outside i
 test "only an axis's present setting can hold up a revert" {
   ledger = after_calibration([jog("vise", 1), :commit, :begin("di"), jog("vise", -1)])
   expect ledger.reverted(2, ["vise"]) == [("vise", Offset {})]
+}
+
+fn revert(session: Size) -> Event { :revert(Revert { session, names: [] }) }
+
+test "a revert only applies if its session commits" {
+  expect after_calibration([revert(2)]).working_frame("vise")?.offset == Offset {}
+  expect after_calibration([revert(2), each(:cancel, :begin("di"))]).vise_x() == 1
+  expect after_calibration([revert(2), jog("vise", -2), :commit]).vise_x() == -2
+}
+
+test "a revert can't be applied twice, but can be reverted" {
+  expect after_calibration([revert(2), revert(2)]) fails Obstacle.changed_since("tool", :x)
+  ledger = after_calibration([revert(2), :commit, :begin("di"), revert(3), :commit])
+  expect ledger.frames == after_calibration([]).frames
+  expect [2, 3, 4].map(count => ledger.offsets_after(count)["vise"].x) == [1, 0, 1]
+}
+
+test "reverting a later session clears the way for an earlier one" {
+  later: List<Event> = [jog("vise", 2), :commit, :begin("di")]
+  expect after_calibration(later + [revert(2)]) fails Obstacle.changed_since("vise", :x)
+  expect after_calibration(later + [revert(3), revert(2), :commit]).vise_x() == 0
 }

@@ -20,7 +20,14 @@ spec fn ended_entries(sessions: [Session]) -> [Entry] {
 spec fn session_entries(technician: Text, began: Moment, steps: [Step]) -> [Entry] {
   last = steps.last() else return [Entry { at: began, event: :begin(technician) }]
   session_entries(technician, began, steps[..steps.size - 1])
-    + [Entry { at: last.at, event: :change(last.made) }]
+    + [Entry { at: last.at, event: event_of(last.action) }]
+}
+
+spec fn event_of(action: Action) -> Event {
+  match action {
+    :change(made, _) => :change(made)
+    :revert(made, _) => :revert(made)
+  }
 }
 
 spec fn ending_entries(outcome: Outcome) -> [Entry] {
@@ -61,6 +68,70 @@ spec fn asked(before: Setting?, change: Change, axis: Axis) -> Setting? {
   }
 }
 
+// An axis just before a session, and at its commit.
+pub spec data Shift { before: Setting, after: Setting }
+
+spec fn shift_between(before: Setting?, after: Setting?) -> Shift? {
+  if before == after { none } else { Shift { before: try before, after: try after } }
+}
+
+spec fn sessions_begun(entries: [Entry]) -> Int { entries.count(entry => entry.event is :begin(_)) }
+
+// How a session changed an axis, or none if it didn't, it added the frame or it isn't committed.
+pub spec fn shift_in(entries: [Entry], session: Int, name: Str, axis: Axis) -> Shift? {
+  if entries.size == 0 { return none }
+  (earlier, last) = (entries[..entries.size - 1], entries[entries.size - 1])
+  if last.event is :commit and sessions_begun(earlier) == session {
+    shift_between(committed_setting(earlier, name, axis), session_setting(earlier, name, axis))
+  } else {
+    shift_in(earlier, session, name, axis)
+  }
+}
+
+spec fn Shift.has_value(self) -> Bool { @before.value != @after.value }
+spec fn Shift.has_limits(self) -> Bool { @before.low != @after.low or @before.high != @after.high }
+
+// What an axis becomes if a shift is taken back.
+pub spec fn taken_back(now: Setting?, shift: Shift?) -> Setting? {
+  known = try now
+  made = shift else return known
+  Setting {
+    value: if made.has_value() { made.before.value } else { known.value },
+    low: if made.has_limits() { made.before.low } else { known.low },
+    high: if made.has_limits() { made.before.high } else { known.high },
+  }
+}
+
+// Whatever a shift changed is still as the shift left it.
+spec fn is_intact(now: Setting?, shift: Shift?) -> Bool {
+  made = shift else return true
+  known = now else return false
+  (not made.has_value() or known.value == made.after.value)
+    and (not made.has_limits() or (known.low == made.after.low and known.high == made.after.high))
+}
+
+spec fn fits(setting: Setting?) -> Bool {
+  if setting is some(known) { known.low <= known.value <= known.high }
+}
+
+pub spec fn Revert.covers(self, name: Str) -> Bool {
+  @names.size == 0 or any typed in @names { typed == name }
+}
+
+spec fn has_changes(entries: [Entry], session: Int, name: Str) -> Bool {
+  any axis: Axis { shift_in(entries, session, name, axis) is not none }
+}
+
+spec fn may_revert(entries: [Entry], wanted: Revert) -> Bool {
+  (every name in wanted.names { has_changes(entries, wanted.session, name) })
+    and (any name: Text { has_changes(entries, wanted.session, name) })
+    and every name: Text, axis: Axis {
+      now = session_setting(entries, name, axis)
+      shift = shift_in(entries, wanted.session, name, axis)
+      if wanted.covers(name) { is_intact(now, shift) and fits(taken_back(now, shift)) }
+    }
+}
+
 // An axis as the journal's last commit left it.
 pub spec fn committed_setting(entries: [Entry], name: Str, axis: Axis) -> Setting? {
   if entries.size == 0 { return none }
@@ -76,19 +147,25 @@ pub spec fn committed_setting(entries: [Entry], name: Str, axis: Axis) -> Settin
 spec fn session_setting(entries: [Entry], name: Str, axis: Axis) -> Setting? {
   if entries.size == 0 { return none }
   (earlier, last) = (entries[..entries.size - 1], entries[entries.size - 1])
-  :change(made) = last.event else return committed_setting(earlier, name, axis)
   before = session_setting(earlier, name, axis)
-  if made.frame == name { asked(before, made.change, axis) } else { before }
+  match last.event {
+    :change(made) if made.frame == name => asked(before, made.change, axis)
+    :revert(made) if made.covers(name) =>
+      taken_back(before, shift_in(earlier, made.session, name, axis))
+    :change(_) | :revert(_) => before
+    :begin(_) | :commit | :cancel => committed_setting(earlier, name, axis)
+  }
 }
 
 pub spec fn ends_in_session(entries: [Entry]) -> Bool {
-  entries.size > 0 and entries[entries.size - 1].event is :begin(_) | :change(_)
+  entries.size > 0 and entries[entries.size - 1].event is :begin(_) | :change(_) | :revert(_)
 }
 
 pub spec fn may_follow(entries: [Entry], event: Event) -> Bool {
   match event {
     :begin(_) => true
     :commit | :cancel => ends_in_session(entries)
+    :revert(made) => ends_in_session(entries) and may_revert(entries, made)
     :change(made) => ends_in_session(entries) and every axis: Axis {
       asked(session_setting(entries, made.frame, axis), made.change, axis) is some(after)
         and after.low <= after.value <= after.high
@@ -158,7 +235,7 @@ proof fn same_settings(a: Frame?, b: Frame?) {
 proof fn one_more(entries: [Entry], entry: Entry) {
   spec longer = entries + [entry]
   claim is_replayable(longer) == (is_replayable(entries) and may_follow(entries, entry.event))
-  claim ends_in_session(longer) == (entry.event is :begin(_) | :change(_))
+  claim ends_in_session(longer) == (entry.event is :begin(_) | :change(_) | :revert(_))
   claim every name: Text, axis: Axis {
     committed_setting(longer, name, axis)
       == if entry.event is :commit {
@@ -173,6 +250,15 @@ proof fn one_more(entries: [Entry], entry: Entry) {
       == if entry.event is :change(made) {
         if made.frame == name {
           asked(session_setting(entries, name, axis), made.change, axis)
+        } else {
+          session_setting(entries, name, axis)
+        }
+      } else if entry.event is :revert(made) {
+        if made.covers(name) {
+          taken_back(
+            session_setting(entries, name, axis),
+            shift_in(entries, made.session, name, axis),
+          )
         } else {
           session_setting(entries, name, axis)
         }

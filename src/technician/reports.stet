@@ -2,8 +2,8 @@
 pub module
 
 import unicode
-import model/frames { Axis, Offset }
-import model/ledger { Change, Excerpt, Ledger, Outcome, Session }
+import model/frames { Axis, Limits, Offset }
+import model/ledger { Action, Change, Excerpt, Ledger, Outcome, Restored, Session }
 import ./points { Point }
 
 pub data UnknownFrame { name: Text }
@@ -31,25 +31,37 @@ pub fn history(state: Ledger, name: Str) -> Text fails UnknownFrame {
   for Excerpt { number, session } in excerpts {
     report.add("{describe_session(number, session)}\n")
     for step in session.steps {
-      report.add("  {step.at} {describe_change(step.made.change)}\n")
+      report.add("  {step.at} {describe_action(step.action, name)}\n")
     }
 
-    if session.outcome is :committed(_) and session.steps.last() is some(last) {
-      report.add("  result {describe(last.offset)}\n")
+    if session.outcome is :committed(_) and session.steps.last()?.offset_of(name) is some(offset) {
+      report.add("  result {describe(offset)}\n")
     }
   }
 
   report
 }
 
-// Lists every session, oldest first, with the frames that it edited.
+// Lists every session, oldest first, with the frames that it edited and the sessions it reverted.
 pub fn sessions(state: Ledger) -> Text {
   var report = ""
   for index, session in state.sessions {
     report.add("{describe_session(index + 1, session)}\n")
-    var edited = Set<Text>()
-    for step in session.steps { edited.add(step.made.frame) }
+    var edited = Set<Text>(), reverted = Set<Int>()
+    for step in session.steps {
+      match step.action {
+        :change(made, _) => edited.add(made.frame)
+        :revert(made, restored) => {
+          for name, _ in restored { edited.add(name) }
+          reverted.add(made.session)
+        }
+      }
+    }
+
     if not edited.is_empty() { report.add("  edited {edited.keys().sorted().join(" ")}\n") }
+    if not reverted.is_empty() {
+      report.add("  reverted {reverted.keys().sorted().map(number => "{number}").join(" ")}\n")
+    }
   }
 
   report
@@ -88,14 +100,35 @@ fn describe_outcome(outcome: Outcome) -> Text {
   }
 }
 
+// Words a step of this frame's history.
+fn describe_action(action: Action, name: Str) -> Text {
+  match action {
+    :change(made, _) => describe_change(made.change)
+    :revert(made, restored) => {
+      Restored { frame, is_changed } = restored[name]
+      var text = "revert {made.session}"
+      for axis in Axis.all {
+        if is_changed[Int(axis)] {
+          text.add(" {describe_axis(axis, frame.offset, frame.limits)}")
+        }
+      }
+
+      text
+    }
+  }
+}
+
+fn describe_axis(axis: Axis, offset: Offset, limits: Limits) -> Text {
+  "{axis.name}={offset.on(axis)}:{limits.low.on(axis)}..{limits.high.on(axis)}"
+}
+
 // Words a change as it's typed, without the frame's name or the axes that it leaves at 0.
 fn describe_change(change: Change) -> Text {
   match change {
     :add(offset, limits) => {
       var text = "add"
       for axis in Axis.all {
-        (low, high) = (limits.low.on(axis), limits.high.on(axis))
-        if low != 0 or high != 0 { text.add(" {axis.name}={offset.on(axis)}:{low}..{high}") }
+        if limits.on(axis) != (0, 0) { text.add(" {describe_axis(axis, offset, limits)}") }
       }
 
       text
