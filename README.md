@@ -36,6 +36,7 @@ A session reads these lines, typed or piped, and answers each edit with the fram
 | `add FRAME AXIS=START:LOW..HIGH ...` | Adds a frame. An axis that's left out is held at 0. |
 | `jog FRAME AXIS=AMOUNT ...` | Corrects a frame by these amounts. |
 | `limit FRAME AXIS=LOW..HIGH` | Changes an axis's limits, which have to include its present value. |
+| `revert N [FRAME ...]` | Takes back what session N changed, in all frames or in these. |
 | `commit` | Applies the session and exits. After a rejected line, it takes `commit anyway`. |
 | `cancel` | Discards the session and exits, as the end of the input does. |
 
@@ -43,6 +44,13 @@ At a terminal, a commit takes effect at once. Otherwise it has to be the last re
 effect when the input ends, so **a program that drives a session has to close its input**. Blank
 lines and comments may follow it. Any other line, even `cancel`, is rejected, and the session is
 discarded with exit code 1. If the rest can't be read, it's discarded with 3.
+
+A revert puts back each value, and each axis's pair of limits, that differs between just before
+session N and its commit. Everything else stays, including later corrections to other axes and the
+frames that N added. It's rejected whole if N isn't committed, if there's nothing to revert in N or
+in a named frame, if something that would go back is no longer as N left it, or if the result would
+be outside its limits. To clear the way, revert the later session first. Like any edit, a revert
+only applies if its session commits, and can be reverted in turn. `sessions` gives the numbers.
 
 A new frame's name may only have printable ASCII characters other than `=` and the space, so that
 none can hide an invisible or look-alike one. A frame that a journal already holds under another

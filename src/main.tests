@@ -119,6 +119,8 @@ test "a session goes on after a rejected line" with scenarios {
       ("jog vice x=1", "there's no frame named vice"),
       ("add vise x=0:0..1", "there's already a frame named vise"),
       ("jog vise", "expected jog FRAME AXIS=AMOUNT ..."),
+      ("revert 1", "session 1 has nothing to revert"),
+      ("revert vise", "expected revert N [FRAME ...]"),
     )
 
     result = calibrate("{line}\n{two_jogs}commit anyway\n")
@@ -322,6 +324,86 @@ test "a run of piped sessions leaves only the whole ones" with scenarios {
   })
 }
 
+fn tool_at(z: Str, rz: Str) -> Text { "tool x=0.000 y=0.000 z={z} rx=0.000 ry=0.000 rz={rz}\n" }
+
+fn vise_at(x: Str) -> Text { answer_for("vise", x, "0.000") }
+
+test "a bad session is taken back, and later corrections stay" with scenarios {
+  with_empty_disk(() => {
+    setup = "add vise x=500:495..505\nadd tool z=100:99..101 rz=0:-2..2\n"
+    added = vise_at("500.000") + tool_at("100.000", "0.000")
+    check_session(1, "ann", "revert 1\n{setup}jog vise x=1\ncancel\n", CommandResult {
+      exit_code: 1,
+      stdout: added + vise_at("501.000"),
+      stderr: "line 1 is rejected: session 1 isn't committed",
+    })
+
+    expect output_of("sessions")
+      == "session 1 by ann, canceled, so not applied\n  edited tool vise\n"
+    check_session(2, "ann", "{setup}commit\n", CommandResult {
+      stdout: "{added}session 2 is committed\n",
+    })
+
+    bent_probe = """
+      jog vise x=1
+      limit tool z=99..104
+      jog tool z=3 rz=0.25
+      jog tool rz=-0.25
+      add jig y=7:0..9
+      commit
+      """
+
+    check_session(3, "bob", bent_probe, CommandResult {
+      stdout: vise_at("501.000")
+        + tool_at("100.000", "0.000")
+        + tool_at("103.000", "0.250")
+        + tool_at("103.000", "0.000")
+        + "jig x=0.000 y=7.000 z=0.000 rx=0.000 ry=0.000 rz=0.000\n"
+        + "session 3 is committed\n",
+    })
+
+    narrowed = "jog tool rz=1\nlimit vise x=500.5..505\nrevert 3\njog tool rz=0.5\ncommit anyway\n"
+    check_session(4, "cy", narrowed, CommandResult {
+      stdout: tool_at("103.000", "1.000")
+        + vise_at("501.000")
+        + tool_at("103.000", "1.500")
+        + "session 4 is committed\n",
+      stderr: "line 3 is rejected: vise axis x would be 500.000, outside 500.500..505.000",
+    })
+
+    check_session(
+      5,
+      "dee",
+      "revert 4 vise vise\nrevert 3\nrevert 3\ncommit anyway\n",
+      CommandResult {
+        stdout: vise_at("501.000")
+          + "jig stays, since session 3 added it\n"
+          + tool_at("100.000", "1.500")
+          + vise_at("500.000")
+          + "session 5 is committed\n",
+        stderr: "line 3 is rejected: tool axis z has changed since session 3",
+      },
+    )
+
+    expect output_of("show tool") == """
+      frame           x      y        z     rx     ry      rz
+      tool        0.000  0.000  100.000  0.000  0.000   1.500
+      low limit   0.000  0.000   99.000  0.000  0.000  -2.000
+      high limit  0.000  0.000  101.000  0.000  0.000   2.000
+
+      """
+
+    expect words_of("sessions").last_items(3)
+      == ["session 5 by dee, committed at", "edited tool vise", "reverted 3 4"]
+    expect words_of("history tool").has("revert 3 z=100.000:99.000..101.000")
+    check_session(6, "ann", "revert 5\nrevert 3 tool jig\nrevert 3 tool\ncommit\n", CommandResult {
+      exit_code: 1,
+      stdout: tool_at("103.000", "1.500") + vise_at("501.000") + tool_at("100.000", "1.500"),
+      stderr: "line 2 is rejected: session 3 has nothing to revert in jig",
+    })
+  })
+}
+
 test "a name that only looks like a frame's can't be added" with scenarios {
   with_cell(() => {
     (name, code) = each(("vi\u{200b}se", "U+200B"), ("v\u{456}se", "U+0456"))
@@ -355,6 +437,8 @@ test "a frame that the journal has under a name outside ASCII is still of use" w
     expect words_of("show {name}").has("high limit 5.000 0.000 0.000 0.000 0.000 0.000")
     expect words_of("history {name}").has("session 3 by zo\u{eb}, committed at")
     expect words_of("compare 2 3").has("{name} change 3.000 0.000 0.000 0.000 0.000 0.000")
+    expect calibrate("revert 3 {each("", name)}\ncommit\n").exit_code == 0
+    expect words_of("show").has("{name} 1.000 0.000 0.000 0.000 0.000 0.000")
   })
 }
 

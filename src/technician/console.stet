@@ -3,7 +3,8 @@ pub module
 
 import io
 import journal/journal { Calibration }
-import model/ledger { Edit, Refusal }
+import model/frames { Breach, Frame }
+import model/ledger { Edit, Ledger, Obstacle, Refusal, Restored, Revert }
 import ./reports
 import ./requests { Mistake }
 
@@ -33,7 +34,7 @@ pub fn calibrate(folder: Path, technician: Str) -> Bool
     Terminal.is_terminal(:input) returned true or last io.Reader.read_line returned none
   }
 
-  // No line that was read is passed over, nor is a cancel or an edit that it holds.
+  // No line that was read is passed over, nor is a cancel, an edit or a revert that it holds.
   claim before Calibration.commit(_) {
     after io.Reader.read_line(_, _) returned some(line) { requests.parse(line) called }
   }
@@ -45,11 +46,16 @@ pub fn calibrate(folder: Path, technician: Str) -> Bool
       }
   }
 
+  claim before Calibration.commit(_) {
+    after requests.parse(_) returned some(:revert(wanted)) { Calibration.revert(_, wanted) called }
+  }
+
   // A piped session doesn't commit in silence after it has left out a line.
   claim before Calibration.commit(_) {
     Terminal.is_terminal(:input) returned true
       or ((after requests.parse(_) failed _ { Stderr.write returned :done })
-        and after Calibration.record(_, _) failed _ { Stderr.write returned :done })
+        and (after Calibration.record(_, _) failed _ { Stderr.write returned :done })
+        and after Calibration.revert(_, _) failed _ { Stderr.write returned :done })
   }
 
   // Nor does a later report make up for one that was lost.
@@ -84,7 +90,10 @@ pub fn calibrate(folder: Path, technician: Str) -> Bool
 }
 
 spec fn was_any_rejected() -> Bool {
-  requests.parse failed _ or Calibration.record failed _ or report_rejection called
+  requests.parse failed _
+    or Calibration.record failed _
+    or Calibration.revert failed _
+    or report_rejection called
 }
 
 fn say(line: Str) fails io.Error { io.write_stdout("{line}\n") }
@@ -105,6 +114,8 @@ fn take_requests(edit session: Calibration) -> Decision
     invariant has_lost_report or after requests.parse(_) failed _ { Stderr.write returned :done }
     invariant has_lost_report
       or after Calibration.record(_, _) failed _ { Stderr.write returned :done }
+    invariant has_lost_report
+      or after Calibration.revert(_, _) failed _ { Stderr.write returned :done }
 
     line_number += 1
     decision = answer(edit session, line, has_rejection) catch Mistake(mistake) {
@@ -153,7 +164,15 @@ fn answer(edit session: Calibration, line: [u8], has_rejection: Bool) -> Decisio
   match try requests.parse(line) {
     :change(wanted) => {
       frame = session.record(wanted) catch Refusal(refusal) { fail explain(wanted, refusal) }
-      say("{wanted.frame} {reports.describe(frame.offset)}")
+      say_offset(wanted.frame, frame)
+      none
+    }
+    :revert(wanted) => {
+      restored = session.revert(wanted) catch Obstacle(obstacle) {
+        fail explain_revert(wanted, obstacle)
+      }
+
+      say_reverted(session.state, wanted, restored)
       none
     }
     // A script or a paste doesn't stop at a rejection, and would commit the rest without it.
@@ -165,14 +184,46 @@ fn answer(edit session: Calibration, line: [u8], has_rejection: Bool) -> Decisio
   }
 }
 
+fn say_offset(name: Str, frame: Frame) fails io.Error {
+  say("{name} {reports.describe(frame.offset)}")
+}
+
+fn say_reverted(state: Ledger, wanted: Revert, restored: Map<Text, Restored>) fails io.Error {
+  var names = restored.keys()
+  if wanted.names.is_empty() { names.extend(state.added_by(wanted.session)) }
+  for name in names.sorted() {
+    if restored.get(name) is some(changed) {
+      say_offset(name, changed.frame)
+    } else {
+      say("{name} stays, since session {wanted.session} added it")
+    }
+  }
+}
+
 fn explain(wanted: Edit, refusal: Refusal) -> Mistake {
   message: Text = match refusal {
     :unknown_frame => "there's no frame named {wanted.frame}"
     :name_taken => "there's already a frame named {wanted.frame}"
-    :out_of_limits(breach) => "{wanted.frame} axis {breach.axis.name} would be {breach.value}, "
-      + "outside {breach.low}..{breach.high}"
+    :out_of_limits(breach) => describe_breach(wanted.frame, breach)
     :no_session => panic("a Calibration's session is open")
   }
 
   Mistake { message }
+}
+
+fn explain_revert(wanted: Revert, obstacle: Obstacle) -> Mistake {
+  number = wanted.session
+  message: Text = match obstacle {
+    :not_committed => return requests.not_committed("{number}")
+    :nothing_to_revert => "session {number} has nothing to revert"
+    :nothing_in(frame) => "session {number} has nothing to revert in {frame}"
+    :changed_since(frame, axis) => "{frame} axis {axis.name} has changed since session {number}"
+    :out_of_limits(frame, breach) => describe_breach(frame, breach)
+  }
+
+  Mistake { message }
+}
+
+fn describe_breach(frame: Str, breach: Breach) -> Text {
+  "{frame} axis {breach.axis.name} would be {breach.value}, outside {breach.low}..{breach.high}"
 }

@@ -19,6 +19,7 @@ fn event_of(typed: Str) -> Event {
   if typed == "begin" { return :begin("ann") }
   match requests.parse(typed) else panic("no line is blank") {
     :change(made) => :change(made)
+    :revert(made) => :revert(made)
     :commit | :commit_anyway => :commit
     :cancel => :cancel
   }
@@ -84,6 +85,44 @@ test "every session is listed, with each frame that it edited" {
     """
 
   expect sessions(Ledger.new()) == ""
+}
+
+const two_reverts = """
+  {three_days}
+  2027-01-07T08:00:00Z begin
+  2027-01-07T08:01:00Z revert 3
+  2027-01-07T08:02:00Z cancel
+  2027-01-07T09:00:00Z begin
+  2027-01-07T09:01:00Z limit vise x=-2..2
+  2027-01-07T09:02:00Z revert 3 vise
+  2027-01-07T09:03:00Z commit
+  """
+
+test "a revert is one step in the history of each frame that it changed" {
+  state = ledger_of(two_reverts)
+  expect history(state, "vise") == history(ledger_of(three_days), "vise") + """
+    session 4 by ann, canceled, so not applied
+      2027-01-07T08:01:00.000Z revert 3 x=0.000:-5.000..5.000 rz=0.000:0.000..0.000
+    session 5 by ann, committed at 2027-01-07T09:03:00.000Z
+      2027-01-07T09:01:00.000Z limit x=-2.000..2.000
+      2027-01-07T09:02:00.000Z revert 3 x=0.000:-2.000..2.000 rz=0.000:0.000..0.000
+      result x=0.000 y=0.000 z=0.000 rx=0.000 ry=0.000 rz=0.000
+
+    """
+
+  expect history(state, "gripper") == history(ledger_of(three_days), "gripper")
+}
+
+test "the sessions that were reverted are listed once each, by number" {
+  lines = ["begin", "jog table z=0.1", "commit"].repeat(7)
+    + ["begin", "revert 10", "revert 9", "jog table z=0.2", "revert 10 table", "revert 3"]
+  script = three_days + lines.map(line => "\n2027-01-07T08:00:00Z {line}").join("")
+  expect sessions(ledger_of(script)).ends_with("""
+    session 11 by ann, unfinished, so not applied
+      edited table vise
+      reverted 3 9 10
+
+    """)
 }
 
 fn compared(script: Str, first: Str, second: Str) -> Text {

@@ -1,14 +1,15 @@
 // Reads the lines that a technician types during a session.
 import model/frames { Amount, Axis, Component, Limits, Offset }
-import model/ledger { Change, Edit }
+import model/ledger { Change, Edit, Revert }
 
-pub type Request = change(Edit) | commit | commit_anyway | cancel
+pub type Request = change(Edit) | revert(Revert) | commit | commit_anyway | cancel
 
 pub data Mistake { message: Text }
 
 const add_usage = "add FRAME AXIS=START:LOW..HIGH ..."
 const jog_usage = "jog FRAME AXIS=AMOUNT ..."
 const limit_usage = "limit FRAME AXIS=LOW..HIGH"
+const revert_usage = "revert N [FRAME ...]"
 
 fn expected(usage: Str) -> Mistake { Mistake { message: "expected {usage}" } }
 
@@ -30,9 +31,11 @@ pub fn parse(line: [u8]) -> Request? fails Mistake {
     ["add", name, _, ..] => change_to(name, parse_add(words[2..]))
     ["jog", name, _, ..] => change_to(name, parse_jog(words[2..]))
     ["limit", name, word] => change_to(name, parse_limit(word))
+    ["revert", number, ..] => :revert(parse_revert(number, words[2..]))
     ["add", ..] => fail expected(add_usage)
     ["jog", ..] => fail expected(jog_usage)
     ["limit", ..] => fail expected(limit_usage)
+    ["revert"] => fail expected(revert_usage)
     else => fail expected("add, jog, limit, commit or cancel")
   }
 }
@@ -80,6 +83,20 @@ fn parse_limit(word: Str) -> Change fails Mistake {
   (axis, text) = split_axis(word, limit_usage)
   (low, high) = parse_range(axis, text, limit_usage)
   :limit(axis, low, high)
+}
+
+// The names aren't checked, since a journal's frames can be called anything.
+fn parse_revert(number: Str, names: [Str]) -> Revert fails Mistake {
+  if not number.bytes.all(byte => byte.is_digit()) { fail expected(revert_usage) }
+  if number.parse_digits(10) is some(digits) and Size.of(digits) is some(session) {
+    return Revert { session, names: Set.of(names.map(name => Text(name))).keys() }
+  }
+
+  fail not_committed(number)  // No journal has that many sessions.
+}
+
+internal fn not_committed(number: Str) -> Mistake {
+  Mistake { message: "session {number} isn't committed" }
 }
 
 // Takes apart words such as `x=1.5`, in which each axis may appear once.

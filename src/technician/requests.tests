@@ -17,6 +17,16 @@ test "each kind of line" {
   )
 }
 
+test "a revert has a session's number, and any names once each, as they were typed" {
+  expect parse("revert 0") == :revert(Revert { session: 0, names: [] })
+  expect parse(" revert 012 vise \u{e9}tau vise 7 #a x=1")
+    == :revert(Revert { session: 12, names: ["vise", "\u{e9}tau", "7", "#a", "x=1"] })
+  expect mistake_in("revert {each("", "vise", "vise 3", "-1", "+1", "1.0", "1e1", "3,4")}")
+    == "expected {revert_usage}"
+  huge = each("9223372036854775807", "99999999999999999999")
+  expect mistake_in("revert {huge} vise") == "session {huge} isn't committed"
+}
+
 test "a jog reads back as it was written" (correction: Offset) {
   words = Axis.all.map(axis => "{axis.name}={correction.on(axis)}")
   expect parse("jog vise {words.join(" ")}") == to_vise(:jog(correction))
