@@ -63,7 +63,9 @@ pub fn Limits.set(edit self, axis: Axis, low: Component, high: Component) {
 // An axis would have had this value, which is outside these limits.
 pub data Breach { axis: Axis, value: Amount, low: Component, high: Component }
 
-pub type Frame { pub readonly offset: Offset, pub readonly limits: Limits }
+// The ledger keeps a frame as each session found it and left it. Those versions share their limits,
+// which seldom change.
+pub type Frame { pub readonly offset: Offset, pub readonly limits: Frozen<Limits> }
   // No offset is ever outside its axis limits.
   claim every axis: Axis {
     @limits.low.on(axis) <= @offset.on(axis) <= @limits.high.on(axis)
@@ -106,7 +108,7 @@ pub fn Frame.new(offset: Offset, limits: Limits) -> Frame fails Breach {
   claim if succeeds { result.offset == offset and result.limits == limits }
 
   check_limits(offset, Offset {}, limits)
-  Frame { offset, limits }
+  Frame { offset, limits: Frozen.of(limits) }
 }
 
 pub fn Frame.jogged(self, correction: Offset) -> Frame fails Breach {
@@ -157,7 +159,7 @@ pub fn Frame.limited(self, axis: Axis, low: Component, high: Component) -> Frame
       }
   }
 
-  var limits = @limits
+  var limits = @limits.value
   limits.set(axis, low, high)
   Frame.new(@offset, limits)
 }

@@ -10,6 +10,7 @@ data Changes { frames: Map<Text, Difference> = Map(), added: List<Text> = [] }
 
 fn changes_of(committed: Map<Text, Frame>, edited: Map<Text, Frame>) -> Changes {
   var changes = Changes {}
+  changes.frames.reserve(edited.size)
   for name, after in edited {
     if committed.get(name) is some(before) {
       if before != after { changes.frames[name] = Difference { before, after } }
@@ -46,7 +47,7 @@ pub data Restored { frame: Frame, is_changed: [Bool; 6] }
 
 // Values and limits go back together, so only the result has to be within limits.
 fn Difference.undone(self, now: Frame) -> Restored fails Breach {
-  var offset = now.offset, limits = now.limits, is_changed = [false; 6]
+  var offset = now.offset, limits = now.limits.value, is_changed = [false; 6]
   for axis in Axis.all {
     if @before.offset.on(axis) != @after.offset.on(axis) {
       offset.set(axis, @before.offset.on(axis))
