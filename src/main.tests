@@ -12,7 +12,7 @@ import server/scenarios {
   move_clock, power_loss, run_command, set_disk_fault, start_command, read_file_bytes, remove_file,
   write_file,
 }
-import ./plain_cell { Cell, Line, Nudge, Part, Span }
+import ./plain_cell { Cell, Committed, Line, Nudge, Part, Span }
 import ./plain_input { Expected, Typed }
 
 const opened = "is open: add, jog or limit frames, then commit or cancel\n"
@@ -780,7 +780,10 @@ test "whatever the clock said, compare has a date right or warns" (days: Days) w
 }
 
 type Ending = commit | cancel | end_of_input | killed | power_cut
-data Shift { lines: List<Line>, ending: Ending } where lines.size <= 8
+type SessionsBack = Int where 0 <= it <= 4
+type Parts = List<Part> where it.size <= 3
+type Request = line(Line) | revert(back: SessionsBack, parts: Parts)
+data Shift { lines: List<Request>, ending: Ending } where lines.size <= 8
 type Shifts = List<Shift> where it.size <= 6
 
 // Returns what a command prints, with one space between words, and without the times.
@@ -790,21 +793,54 @@ fn words_of(command: Str) -> List<Text> {
     .map(line => line.words().filter(word => time.parse(word) is none).join(" "))
 }
 
-// Works a shift, checks each answer against the model, and returns the lines that were accepted.
-fn work(shift: Shift, number: Int, edit cell: Cell) -> List<Line> {
-  var accepted = List<Line>(), answers = "session {number} {opened}", errors = ""
+// The lines that a shift adds to the frames' histories, and the sessions that it reverted.
+data Accepted { listed: List<(Part, Text)> = [], reverted: List<Int> = [] }
+
+// What `sessions` lists under the heading of the session with this number.
+fn Accepted.summary(self, number: Int) -> List<Text> {
+  var edited = "", reverted = ""
+  for part in Part.all {
+    if @listed.any(line => line.0 == part) { edited.add(" {part.name}") }
+  }
+
+  for session in 0..number {
+    if @reverted.has(session) { reverted.add(" {session}") }
+  }
+
+  ["edited{edited}", "reverted{reverted}"].filter(line => line.has(' '))
+}
+
+// Works a shift, and checks each answer against the model.
+fn work(shift: Shift, number: Int, edit cell: Cell, past: Map<Int, Committed>) -> Accepted {
+  var accepted = Accepted {}, answers = "session {number} {opened}", errors = ""
   if number == 1 {
     errors.add("journal: journal wasn't in cell, so a new empty one was created there\n")
   }
 
   process = start_command("cell session bob")
-  for index, line in shift.lines {
-    process.type_text("{line.typed()}\n")
-    if line.carry_out(edit cell) is some(reason) {
-      errors.add("line {index + 1} is rejected: {reason}\n")
-    } else {
-      accepted.push(line)
-      answers.add("{line.part().name} {plain_cell.offset_of(cell[line.part()])}\n")
+  for index, request in shift.lines {
+    match request {
+      :line(line) => {
+        process.type_text("{line.typed()}\n")
+        if line.carry_out(edit cell) is some(reason) {
+          errors.add("line {index + 1} is rejected: {reason}\n")
+        } else {
+          accepted.listed.push((line.part(), line.listed()))
+          answers.add("{line.part().name} {plain_cell.offset_of(cell[line.part()])}\n")
+        }
+      }
+      :revert(back, parts) => {
+        session = (number - back).abs()
+        process.type_text("revert {session} {parts.map(part => part.name).join(" ")}\n")
+        reverted = plain_cell.revert(edit cell, past, session, parts) catch rejected {
+          errors.add("line {index + 1} is rejected: {rejected.reason}\n")
+          continue
+        }
+
+        accepted.listed.extend(reverted.listed)
+        accepted.reverted.push(session)
+        answers.add(reverted.answers)
+      }
     }
   }
 
@@ -838,17 +874,24 @@ fn check_show(cell: Cell) {
 // There's one shift a day. The first adds a frame with room on every axis, so that jogs often fit.
 fn check_against_model(shifts: [Shift]) {
   roomy = Span { start: 0, below: 3, above: 4 }
-  setup = Shift { lines: [:add(:fixture, roomy, [some(roomy); 5])], ending: :commit }
+  setup = Shift { lines: [:line(:add(:fixture, roomy, [some(roomy); 5]))], ending: :commit }
   day_zero = Clock.now()
   var cells: List<Cell> = [Map()], histories = Map<Part, List<Text>>()
+  var past = Map<Int, Committed>(), sessions = List<Text>()
   for index, shift in [setup].list() + shifts {
     move_clock(24h)
     var cell = copy cells[index]
-    accepted = work(shift, index + 1, edit cell)
-    for part, lines in accepted.group_by(line => line.part()) {
+    accepted = work(shift, index + 1, edit cell, past)
+    heading = "session {index + 1} by bob, {outcome_words(shift.ending)}"
+    sessions.append([heading].list() + accepted.summary(index + 1))
+    if shift.ending is :commit {
+      past[index + 1] = Committed { before: cells[index], after: cell }
+    }
+
+    for part, lines in accepted.listed.group_by(line => line.0) {
       edit history = histories.get_or_insert(part, [])
-      history.push("session {index + 1} by bob, {outcome_words(shift.ending)}")
-      history.append(lines.map(line => line.listed()))
+      history.push(heading)
+      history.append(lines.map(line => line.1))
       if shift.ending is :commit { history.push("result {plain_cell.offset_of(cell[part])}") }
     }
 
@@ -858,6 +901,7 @@ fn check_against_model(shifts: [Shift]) {
 
   power_loss()
   check_show(cells[cells.size - 1])
+  expect words_of("sessions") == sessions
   for part in Part.all {
     if histories.get(part) is some(history) {
       expect words_of("history {part.name}") == history
@@ -880,15 +924,50 @@ test "any run of sessions and restarts matches a plain model" (shifts: Shifts) w
 }
 
 test "frames and limits last only if their session commits" with scenarios {
-  add_tool = Line.add(:tool, Span { start: 0, below: 0, above: 3 }, [none; 5])
-  widen = Line.limit(:fixture, :rx, 0, 6)
-  jogs: List<Line> = [
-    :jog(:tool, Nudge { direction: :x, amount: 1 }),
-    :jog_two(:fixture, Nudge { direction: :rx, amount: 3 }, Nudge { direction: :y, amount: -1 }),
+  add_tool = Request.line(:add(:tool, Span { start: 0, below: 0, above: 3 }, [none; 5]))
+  widen = Request.line(:limit(:fixture, :rx, 0, 6))
+  jogs: List<Request> = [
+    :line(:jog(:tool, Nudge { direction: :x, amount: 1 })),
+    :line(
+      :jog_two(:fixture, Nudge { direction: :rx, amount: 3 }, Nudge { direction: :y, amount: -1 })
+    ),
   ]
 
   first = Shift { lines: [add_tool, widen].list() + jogs, ending: each(Ending.all) }
   with_empty_disk(() => check_against_model([first, Shift { lines: jogs + jogs, ending: :commit }]))
+}
+
+// Reverts only meet other edits if those crowd onto a few axes, and most sessions commit.
+type Crowded =
+  | jog(Part, on_x: Bool, is_up: Bool)
+  | limit(Part, on_x: Bool, low: plain_cell.Steps)
+  | revert(Part?)
+
+fn crowded_request(drawn: Crowded) -> Request {
+  match drawn {
+    :jog(part, on_x, is_up) => :line(:jog(part, Nudge {
+      direction: if on_x { :x } else { :rz },
+      amount: if is_up { 1 } else { -1 },
+    }))
+    :limit(part, on_x, low) => :line(:limit(part, if on_x { :x } else { :rz }, low, 3))
+    :revert(part) =>
+      :revert(sim.one_of([1, 1, 2, 3]), if part is some(named) { [named] } else { [] })
+  }
+}
+
+type CrowdedLines = List<Crowded> where it.size <= 6
+
+test "reverts among edits of the same axes match a plain model" (drawn: [CrowdedLines; 6])
+    with scenarios {
+  roomy = Span { start: 0, below: 3, above: 4 }
+  var shifts = drawn.map(lines => Shift {
+    lines: lines.map(line => crowded_request(line)),
+    ending: if Sim.below(4) == 0 { sim.one_of(Ending.all) } else { :commit },
+  })
+
+  shifts[0].lines.insert(0, :line(:add(:tool, roomy, [some(roomy); 5])))
+  shifts[0].ending = :commit
+  with_empty_disk(() => check_against_model(shifts))
 }
 
 test "a commit that the disk refuses isn't reported as done" with scenarios {

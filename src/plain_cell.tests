@@ -89,6 +89,12 @@ pub fn Line.listed(self) -> Text {
   text
 }
 
+fn Position.breach(self, part: Part, direction: Direction) -> Text? {
+  if @low <= @value <= @high { return none }
+  "{part.name} axis {direction.name} would be {number(@value)}, "
+    + "outside {number(@low)}..{number(@high)}"
+}
+
 // Carries out the line, or returns why it's rejected.
 pub fn Line.carry_out(self, edit cell: Cell) -> Text? {
   name = @part().name
@@ -103,16 +109,96 @@ pub fn Line.carry_out(self, edit cell: Cell) -> Text? {
       else => Position { ..said, value: frame[index].value }
     }
 
-    if next.value < next.low or next.value > next.high {
-      return "{name} axis {direction.name} would be {number(next.value)}, "
-        + "outside {number(next.low)}..{number(next.high)}"
-    }
-
+    if next.breach(@part(), direction) is some(reason) { return reason }
     frame[index] = next
   }
 
   cell[@part()] = frame
   none
+}
+
+// The cell just before a committed session, and at its commit.
+pub data Committed { before: Cell, after: Cell }
+
+// What a revert prints, and its line in each frame's history.
+pub data Reverted { answers: Text = "", listed: List<(Part, Text)> = [] }
+pub data Rejected { reason: Text }
+
+type Aspect = value | limits
+
+fn Position.of(self, aspect: Aspect) -> (Int, Int) {
+  if aspect is :value { (@value, @value) } else { (@low, @high) }
+}
+
+// Returns the session's changes, by frame and then by direction.
+fn Committed.changes(self) -> List<(Part, Int, Aspect)> {
+  var changes = List<(Part, Int, Aspect)>()
+  for part in Part.all {
+    was = @before.get(part) else continue
+    for index in 0..6 {
+      for aspect in Aspect.all {
+        if was[index].of(aspect) != @after[part][index].of(aspect) {
+          changes.push((part, index, aspect))
+        }
+      }
+    }
+  }
+
+  changes
+}
+
+// Carries out `revert N [FRAME ...]`. The past has the committed sessions, by number.
+pub fn revert(edit cell: Cell, past: Map<Int, Committed>, n: Int, parts: [Part]) -> Reverted
+    fails Rejected {
+  session = past.get(n) else fail Rejected { reason: "session {n} isn't committed" }
+  changes = session.changes().filter(change => parts.is_empty() or parts.has(change.0))
+  for part in parts {
+    if not changes.any(change => change.0 == part) {
+      fail Rejected { reason: "session {n} has nothing to revert in {part.name}" }
+    }
+  }
+
+  if changes.is_empty() {
+    fail Rejected { reason: "session {n} has nothing to revert" }
+  }
+
+  var next = copy cell
+  for (part, index, aspect) in changes {
+    if cell[part][index].of(aspect) != session.after[part][index].of(aspect) {
+      axis = Direction.all[index].name
+      fail Rejected { reason: "{part.name} axis {axis} has changed since session {n}" }
+    }
+
+    (was, now) = (session.before[part][index], next[part][index])
+    next[part][index] = if aspect is :value {
+      Position { ..now, value: was.value }
+    } else {
+      Position { ..was, value: now.value }
+    }
+  }
+
+  var reverted = Reverted {}
+  for part in Part.all {
+    if parts.is_empty() and session.after.has(part) and not session.before.has(part) {
+      reverted.answers.add("{part.name} stays, since session {n} added it\n")
+    }
+
+    if next.get(part) == cell.get(part) { continue }
+    var listed = "revert {n}"
+    for index, direction in Direction.all {
+      at = next[part][index]
+      if at.breach(part, direction) is some(reason) { fail Rejected { reason } }
+      if at != cell[part][index] {
+        listed.add(" {direction.name}={number(at.value)}:{number(at.low)}..{number(at.high)}")
+      }
+    }
+
+    reverted.answers.add("{part.name} {offset_of(next[part])}\n")
+    reverted.listed.push((part, listed))
+  }
+
+  cell = next
+  reverted
 }
 
 // An offset, as a session or `history` prints it.
