@@ -253,7 +253,7 @@ test "any lines around a commit end a session as a plain model says" (
 }
 
 test "no line makes a session forget a rejection" with scenarios {
-  rejected = each(Typed.too_far, Typed.nonsense)
+  rejected = each(Typed.too_far, Typed.bad_revert, Typed.nonsense)
   with_cell(() => check_input([rejected, each(Typed.all), :commit], is_piped: each(true, false)))
 }
 
@@ -514,6 +514,45 @@ test "whatever fails, a session is applied completely or not at all" with scenar
   })
 }
 
+test "whatever fails, a revert is in the history of all of its frames or of none" with scenarios {
+  with_cell(() => {
+    expect calibrate("{two_jogs}commit\n").exit_code == 0
+    past =
+      ["history vise", "history gripper", "sessions"].map(command => (command, output_of(command)))
+    compared = output_of("compare 1 2")
+    result = simulate(() => calibrate("revert 2\ncommit\n"))
+    shown = shown_after_fault()
+    expect shown == first_offsets or shown == jogged_offsets
+    if result.exit_code == 0 { expect shown == first_offsets }
+    if result.exit_code is 1 | 3 { expect shown == jogged_offsets }
+
+    power_loss()
+    expect shown_after_fault() == shown
+    is_listed = output_of("history vise").contains(" revert 2 ")
+    expect output_of("history gripper").contains(" revert 2 ") == is_listed
+    if result.stdout.contains("gripper") { expect is_listed }
+
+    // The past stays as it was.
+    for (command, before) in past { expect output_of(command).starts_with(before) }
+    expect output_of("compare 1 2") == compared
+  })
+}
+
+test "of two sessions that revert the same one at once, only one does" with scenarios {
+  with_cell(() => {
+    expect calibrate("{two_jogs}commit\n").exit_code == 0
+    lines = "revert 2\ncommit\n"
+    check_concurrent(
+      "cell session bob",
+      "cell session bob",
+      reads: ["cell show"],
+      busy: ["another session is open"],
+      first_input: lines,
+      second_input: lines,
+    )
+  })
+}
+
 // Returns what `show` prints after a fault. It may have one thing to report: that it set aside a
 // write which was cut short.
 fn shown_after_fault() -> Text {
@@ -567,6 +606,19 @@ test "a correction that can't be journaled ends its session" with scenarios {
     expect process.wait_for_exit(1m) == 3
     set_disk_fault(:ok)
     expect output_of("show") == first_offsets
+  })
+}
+
+test "a revert that can't be journaled ends its session, unanswered" with scenarios {
+  with_cell(() => {
+    expect calibrate("{two_jogs}commit\n").exit_code == 0
+    process = start_command("cell session bob")
+    expect becomes_true(1s, () => process.stdout().contains(opened))
+    set_disk_fault(each(:full, :error))
+    process.type_text("revert 2\ncommit anyway\n")
+    expect (process.wait_for_exit(1m), process.stdout()) == (3, "session 3 {opened}")
+    set_disk_fault(:ok)
+    expect output_of("show") == jogged_offsets
   })
 }
 

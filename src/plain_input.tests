@@ -5,6 +5,7 @@ pub table Typed | line: Str {
   jog           | "jog vise x=0.001"
   limit         | "limit vise y=-1..1"
   too_far       | "jog vise x=9"
+  bad_revert    | "revert 0"
   nonsense      | "jig"
   blank         | " "
   comment       | "# commit"
@@ -32,7 +33,7 @@ pub fn expected_of(input: [Typed], is_piped: Bool) -> Expected {
     match typed {
       :cancel => break
       :jog => expected.jogs += 1
-      :too_far | :nonsense => expected.rejected.push(index + 1)
+      :too_far | :bad_revert | :nonsense => expected.rejected.push(index + 1)
       :commit if not expected.rejected.is_empty() => expected.rejected.push(index + 1)
       :commit | :commit_anyway => expected.commits = true
       else => {}
