@@ -251,6 +251,11 @@ fn save(_held: WriteLock, edit log: wal.BlockingLog, edit state: Ledger, take ev
 
   claim if fails { identical(state, old state) }
 
+  // An edit or a revert leaves its session open, and the earlier ones as they were.
+  claim if succeeds and event is :change(_) | :revert(_) {
+    state.is_open() and identical(state.sessions, old state.sessions)
+  }
+
   entry = Entry { at: Clock.now(), event }
   log.append(bytes.encode(entry))
   state.apply(entry) catch _ { panic("an entry is checked before it's journaled") }
@@ -287,6 +292,11 @@ pub fn Calibration.revert(edit self, wanted: Revert) -> Map<Text, Restored>
   }
 
   claim if fails { identical(@state, old @state) }
+
+  // The frames that the technician is shown are those that a commit would apply.
+  claim if succeeds {
+    every name, each in result { @state.working_frame(name) == each.frame }
+  }
 
   restored = @state.preview_revert(wanted)
   held = lock_to_write(@folder)

@@ -88,6 +88,19 @@ pub type Ledger {
   claim if @draft is not none { ends_in_session(entries_of(@sessions, @draft)) }
   claim is_replayable(entries_of(@sessions, @draft))
 
+  // The changes that are kept for reverts are those that the entries give.
+  claim @changes.size == @sessions.size
+  claim sessions_begun(entries_of(@sessions, @draft))
+    == @sessions.size + if @draft is none { 0 } else { 1 }
+  claim every session: Int, name: Text, axis: Axis {
+    kept_shift(@changes, session, name, axis)
+      == shift_in(entries_of(@sessions, @draft), session, name, axis)
+  }
+
+  claim every at in 0..@sessions.size {
+    @sessions[at].outcome is :committed(_) or @changes[at].frames.is_empty()
+  }
+
 spec fn offset_in(frames: Map<Text, Frame>, name: Str) -> Offset? { frames.get(name)?.offset }
 
 spec fn last_recorded(steps: [Step], name: Str) -> Offset? {
@@ -233,6 +246,29 @@ pub fn Ledger.apply(edit self, entry: Entry) fails Refusal | Obstacle {
       }
   }
 
+  // A revert puts back what it covers, and moves nothing but what is still as that session left it.
+  claim if succeeds and entry.event is :revert(made) {
+    every name: Text, axis: Axis {
+      was = setting_of((old self).working_frame(name), axis)
+      now = setting_of(@working_frame(name), axis)
+      if made.covers(name)
+          and shift_in((old self).entries(), made.session, name, axis) is some(shift) {
+        was is some(from) and now is some(to) and shift.is_undone_by(from, to)
+      } else {
+        now == was
+      }
+    }
+  }
+
+  // It does what its preview said.
+  claim if succeeds and entry.event is :revert(made) {
+    (old self).preview_revert(made) returns restored
+      and every name, each in restored { @working_frame(name) == each.frame }
+  }
+
+  // Neither an edit nor a revert rewrites the past, which `history` and `compare` read.
+  claim if entry.event is :change(_) | :revert(_) { identical(@sessions, old @sessions) }
+
   spec before = @entries()
   proof one_more(before, entry)
   match entry.event {
@@ -252,13 +288,37 @@ pub fn Ledger.apply(edit self, entry: Entry) fails Refusal | Obstacle {
     :revert(made) => {
       restored = @preview_revert(made)
       edit draft = @draft else fail Refusal.no_session
-      for name, each in restored { draft.frames[name] = each.frame }
+      put_back(edit draft.frames, restored)
       draft.steps.push(Step { at: entry.at, action: :revert(made, restored) })
       prove entries_of(@sessions, @draft) == before + [entry]
     }
     :commit => @close(:committed(entry.at))
     :cancel => @close(:canceled(entry.at))
   }
+}
+
+// This is worded apart from `taken_back` and `is_intact`, so that a slip in those would show.
+spec fn Shift.is_undone_by(self, from: Setting, to: Setting) -> Bool {
+  (if @before.value == @after.value {
+    to.value == from.value
+  } else {
+    from.value == @after.value and to.value == @before.value
+  })
+    and if @before.limits() == @after.limits() {
+      to.limits() == from.limits()
+    } else {
+      from.limits() == @after.limits() and to.limits() == @before.limits()
+    }
+}
+
+spec fn Setting.limits(self) -> (Amount, Amount) { (@low, @high) }
+
+fn put_back(edit frames: Map<Text, Frame>, restored: Map<Text, Restored>) {
+  claim every name: Text {
+    frames.get(name) == (restored.get(name)?.frame else (old frames).get(name))
+  }
+
+  for name, each in restored { frames[name] = each.frame }
 }
 
 // Discards the open session, if there is one, as a restart does.

@@ -235,6 +235,17 @@ proof fn same_settings(a: Frame?, b: Frame?) {
 proof fn one_more(entries: [Entry], entry: Entry) {
   spec longer = entries + [entry]
   claim is_replayable(longer) == (is_replayable(entries) and may_follow(entries, entry.event))
+  claim sessions_begun(longer)
+    == sessions_begun(entries) + if entry.event is :begin(_) { 1 } else { 0 }
+  claim every session: Int, name: Text, axis: Axis {
+    shift_in(longer, session, name, axis)
+      == if entry.event is :commit and sessions_begun(entries) == session {
+        shift_between(committed_setting(entries, name, axis), session_setting(entries, name, axis))
+      } else {
+        shift_in(entries, session, name, axis)
+      }
+  }
+
   claim ends_in_session(longer) == (entry.event is :begin(_) | :change(_) | :revert(_))
   claim every name: Text, axis: Axis {
     committed_setting(longer, name, axis)

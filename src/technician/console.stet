@@ -110,6 +110,15 @@ fn take_requests(edit session: Calibration) -> Decision
   var input = io.stdin(), line_number = 0, has_rejection = false, has_lost_report = false
   while input.read_line() is some(line) {
     invariant has_rejection or not was_any_rejected()
+    invariant requests.parse never returned some(:cancel)
+    invariant after requests.parse(_) returned some(:change(wanted)) {
+      Calibration.record(_, wanted) called
+    }
+
+    invariant after requests.parse(_) returned some(:revert(wanted)) {
+      Calibration.revert(_, wanted) called
+    }
+
     invariant has_lost_report or report_rejection never failed
     invariant has_lost_report or after requests.parse(_) failed _ { Stderr.write returned :done }
     invariant has_lost_report
