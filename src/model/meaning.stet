@@ -123,6 +123,7 @@ spec fn has_changes(entries: [Entry], session: Int, name: Str) -> Bool {
 }
 
 spec fn may_revert(entries: [Entry], wanted: Revert) -> Bool {
+  opaque
   (every name in wanted.names { has_changes(entries, wanted.session, name) })
     and (any name: Text { has_changes(entries, wanted.session, name) })
     and every name: Text, axis: Axis {
