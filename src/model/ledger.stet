@@ -43,7 +43,14 @@ pub fn Step.offset_of(self, name: Str) -> Offset? {
   }
 }
 
-pub fn Step.edits(self, name: Str) -> Bool { @offset_of(name) is not none }
+pub fn Step.edits(self, name: Str) -> Bool {
+  claim result == match @action {
+    :change(made, _) => made.frame == name
+    :revert(_, restored) => restored.has(name)
+  }
+
+  @offset_of(name) is not none
+}
 
 pub type Outcome = committed(at: Moment) | canceled(at: Moment) | unfinished
 
