@@ -1,7 +1,10 @@
 # Notes
 
 ## Open questions about the spec
-None.
+- Does "as many jogs" count a revert once, or once for each frame that it changes? It's taken as the
+  second: a revert of 100 frames is 100 steps of history, and replays in about the time of 60 jogs.
+- Should a line that isn't understood be told of `revert`? It's still told "expected add, jog, limit,
+  commit or cancel", since the opening line that lists the same words has to stay as it is.
 
 ## Rules that must always hold
 1. After a restart, each session is there completely or not at all.

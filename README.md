@@ -73,7 +73,11 @@ decimal places. In `compare`, a date means the end of that day in UTC. A time su
 
 `journal.0` and `journal.1` are the log, which only their owner can read. It's never trimmed, and
 each command replays all of it. A million corrections take 70 MB on disk, and about a second and
-250 MB of memory to replay. Back up the whole folder, while no session is open.
+250 MB of memory to replay, or up to twice that memory if they're spread over many sessions. A revert
+costs about as much as a jog for each frame that it changes, in up to twice the memory. Back up the
+whole folder, while no session is open.
+
+A build from before `revert` refuses a journal that holds one, as damaged.
 
 `last-commit` names the last committed session. If the log has lost that commit, every command
 refuses to run. Restore a backup, or remove `last-commit` to go on from the last whole session. The
@@ -89,6 +93,16 @@ Proved of the offsets in memory:
 - Only a commit changes the cell's frames, and it makes them exactly what the session had in memory.
   A new session starts with nothing left from one that didn't commit.
 - The offsets, now or after any earlier session, are those that the committed sessions recorded.
+
+Proved of a revert:
+- An accepted revert leaves each value and pair of limits that it covers exactly as it was before
+  session N, and changes nothing else. A rejected one changes nothing.
+- It never overwrites a value or a pair of limits that differs from what session N left.
+- It leaves the record of each earlier session as it was, which `history` and `compare` report from.
+- It's rejected just when one of its four reasons applies, and the reason that it carries is true.
+  That this is the first to apply, with the first frame and axis, is only tested.
+- What's said below of an edit's entry holds for a revert's too. Which frames' histories list it,
+  and which frames are said to stay, is only tested.
 
 Proved of a replay and the history:
 - Replaying the entries that sessions journaled refuses none of them. It gives exactly the frames of
@@ -114,11 +128,11 @@ Proved of the commands:
 - Once a line has been rejected, a session doesn't commit without a line that reads as
   `commit anyway`.
 - A piped session only commits after its input has ended, and never if it holds a `cancel`.
-- Before a commit, each line that was read has been parsed, and each edit tried. That a line which
-  is repeated counts each time is only tested.
-- A piped session that has left out an edit, or a line that it couldn't parse, only commits if
-  standard error has since taken a write, and none of its rejections was lost. What they say is only
-  tested.
+- Before a commit, each line that was read has been parsed, and each edit or revert tried. That a
+  line which is repeated counts each time is only tested.
+- A piped session that has left out an edit, a revert or a line that it couldn't parse, only commits
+  if standard error has since taken a write, and none of its rejections was lost. What they say is
+  only tested.
 - A frame is only ever added under a name of printable ASCII characters other than `=` and the space.
   That all such names are accepted is only tested.
 
@@ -127,8 +141,8 @@ each has to be handed the lock.
 
 Only tested:
 - That a restart from the files gives the last commit's frames. The tests simulate kills, power
-  cuts and disk faults, and damage the log. They compare runs of adds, jogs and limits with a plain
-  model, in each answer and in `show`, `history` and `compare`.
+  cuts and disk faults, and damage the log. They compare runs of adds, jogs, limits and reverts with
+  a plain model, in each answer and in `show`, `history`, `sessions` and `compare`.
 - That a reader never sees a commit that the disk then refuses, or that a power cut takes back. The
   tests pause a commit, and a reader, at each file operation.
 - That a slow or suspended reader doesn't hold up a session.
@@ -137,7 +151,10 @@ Only tested:
   wait. The tests compare drawn inputs with a plain model.
 - That a frame with an older name outside ASCII can still be used.
 - That `compare` warns when a wrong clock has stamped the commits around a date out of order.
-- Reading the typed lines and dates, and all that's printed, including the lines of `history`.
+- Reading the typed lines and dates, and all that's printed, including the lines of `history` and
+  `sessions`.
+
+How fast a journal with many reverts opens was measured by hand.
 
 The code has three layers: src/model is the offsets and their rules, src/journal is the storage
 engine, and src/technician is the command's input and output.
