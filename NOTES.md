@@ -1,10 +1,11 @@
 # Notes
 
 ## Open questions about the spec
-- Does "as many jogs" count a revert once, or once for each frame that it changes? It's taken as the
-  second: a revert of 100 frames is 100 steps of history, and replays in about the time of 60 jogs.
-- Should a line that isn't understood be told of `revert`? It's still told "expected add, jog, limit,
-  commit or cancel", since the opening line that lists the same words has to stay as it is.
+- Should `sessions` leave out what was undone? It lists a session's accepted edits and reverts, as it
+  did, so a committed session can say `reverted 2` though that line was undone. `history` shows the
+  undo.
+- How should `history` show an undo? An undone edit keeps its line, by rule 6, and the undo gets one
+  of its own, such as `undo jog x=8.000`.
 
 ## Rules that must always hold
 1. After a restart, each session is there completely or not at all.
@@ -13,19 +14,25 @@
    names the axis, and changes nothing.
 4. Only one session is open at a time.
 5. A restart gives exactly the offsets that were in memory when the last session committed.
-6. Every accepted correction stays in its frame's history, even if its session was discarded.
+6. Every accepted correction stays in its frame's history, even if it was undone or its session was
+   discarded.
 7. A session that exits with 0 is committed, and one that exits with 1, 2 or 3 isn't.
 8. If a piped session exits with 0, each request in its input was either applied or reported as
    rejected. Any standard input that isn't a terminal counts as piped.
 9. Every journal that opened before still opens, with the same offsets. So the limit on names is for
    new frames, and never for a replay.
-10. After a rejected line, nothing but `commit anyway` commits that session.
+10. After a rejected line, nothing but `commit anyway` commits that session, whatever is undone.
 11. An accepted revert leaves what it covers exactly as it was before session N, and changes nothing
     else. A rejected one changes nothing.
 12. A revert never overwrites a value or a pair of limits that differs from what session N left.
 13. A revert never rewrites the past: earlier sessions' history and comparisons stay as they were.
 14. Any committed session can be reverted, however old its journal and whatever its frames are
-    called. A journal with many reverts opens about as fast as one with as many jogs.
+    called. A journal with many reverts opens about as fast as one with as many jogs, counting a
+    revert as one jog for each frame that it changes.
+15. After an undo, the session has exactly the frames, values and limits that it had just before the
+    undone line. An undo never reaches into an earlier session.
+16. Once a session commits, `show`, `compare` and a later revert of it give what they would have given
+    without its undone lines.
 
 ## Other rules that a user would notice
 - Sessions add frames. Each frame has its own limits, which are journaled like any correction.
@@ -52,22 +59,27 @@
   The first request that follows the commit discards it at once, and `history` calls it canceled.
 - A plain `commit` that's refused after a rejection is only a rejected line, so others may follow it.
 - Blank lines and lines that start with `#` are skipped.
+- A line that isn't understood is told "expected add, jog, limit, revert, undo, commit or cancel".
+  The opening line names neither `revert` nor `undo`.
 - A rejected line isn't journaled. A jog on several axes is rejected whole, and names the first axis
   that's out, in the order x, y, z, rx, ry, rz.
 - Limits include their ends, and apply after each correction, not just at the commit.
 - A number that needs more than three decimal places is rejected, never rounded. So is one beyond a
   trillion either way. `1.0000` and `1e-3` are accepted.
-- A frame's name is compared byte by byte, so its case matters. Frames can't be removed or renamed.
+- A frame's name is compared byte by byte, so its case matters. Once a frame is committed, it can't
+  be removed or renamed.
 - An `add` whose name has a character outside ASCII is told the first one, as in `U+200B`, whatever
   else is wrong with the line, so long as it's UTF-8.
-- If an edit can't be journaled, or standard output fails before the commit, the session is
-  discarded, and exits with 3. So is a piped session at its `commit anyway`, if standard error
+- If an edit or an undo can't be journaled, or standard output fails before the commit, the session
+  is discarded, and exits with 3. So is a piped session at its `commit anyway`, if standard error
   couldn't take one of its rejections.
 - A revert's N is written in digits alone. Any such number that isn't a committed session's, however
   large, is told that it isn't committed. Every word after it is taken for a frame's name.
-- A revert is journaled whole, so after a crash it's in the history of all of its frames or of none.
+- A revert or an undo is journaled whole, so after a crash it's in the history of all of its frames
+  or of none.
+- A name whose `add` was undone keeps that history, with no result. An undo can't be undone.
 - In `sessions`, a revert has edited the frames that it changed, and not those that stay. An edit
-  counts even if it moved nothing, or its session was discarded.
+  counts even if it moved nothing, was undone, or its session was discarded.
 - A session counts from the time of its commit. If the clock was set back, a date stops at the first
   commit that's stamped later. `compare` warns if the commit on either side of that cut is stamped
   out of order, or if the first one that's left out is stamped in the future. A wrong clock that
