@@ -2,7 +2,7 @@
 // and when the journal is replayed, so the two can't disagree.
 pub module
 
-part meaning, reverts
+part meaning, reverts, undos
 
 import bytes { Bytes }
 import ./frames { Amount, Axis, Breach, Component, Frame, Limits, Offset }
@@ -17,7 +17,7 @@ pub data Edit { frame: Text, change: Change }
 // Takes back a session's changes to the frames with these names, or to all if there are none.
 pub data Revert { session: Size, names: List<Text> }
 
-pub type Event = begin(technician: Text) | change(Edit) | commit | cancel | revert(Revert)
+pub type Event = begin(technician: Text) | change(Edit) | commit | cancel | revert(Revert) | undo
 
 // One record of the journal.
 pub data Entry { at: Moment, event: Event }
@@ -28,18 +28,20 @@ claim every entry: Entry { bytes.try_decode<Entry>(bytes.encode(entry)) == entry
 
 pub type Refusal = no_session | unknown_frame | name_taken | out_of_limits(Breach)
 
-// An edit or a revert that was accepted, with what it gave its frames.
+// An edit, a revert or an undo that was accepted, with what it gave its frames.
 pub type Action =
   | change(made: Edit, offset: Offset)
   | revert(made: Revert, restored: Map<Text, Restored>)
+  | undo(offsets: Map<Text, Offset?>)  // none for a frame whose add it took back
 
 pub data Step { at: Moment, action: Action }
 
-// Returns the offset that the step gave this frame, if it edited it.
+// Returns the offset that the step gave this frame, if it edited it and didn't remove it.
 pub fn Step.offset_of(self, name: Str) -> Offset? {
   match @action {
     :change(made, offset) => if made.frame == name { offset } else { none }
     :revert(_, restored) => restored.get(name)?.frame.offset
+    :undo(offsets) => try offsets.get(name)
   }
 }
 
@@ -47,9 +49,10 @@ pub fn Step.edits(self, name: Str) -> Bool {
   claim result == match @action {
     :change(made, _) => made.frame == name
     :revert(_, restored) => restored.has(name)
+    :undo(offsets) => offsets.has(name)
   }
 
-  @offset_of(name) is not none
+  if @action is :undo(offsets) { offsets.has(name) } else { @offset_of(name) is not none }
 }
 
 pub type Outcome = committed(at: Moment) | canceled(at: Moment) | unfinished
@@ -62,6 +65,7 @@ data Draft {
   began: Moment,
   steps: List<Step> = [],
   frames: Map<Text, Frame> = Map(),
+  standing: List<Replaced> = [],  // for each edit or revert that hasn't been undone, oldest first
 }
 
 pub type Ledger {
@@ -218,7 +222,7 @@ pub fn Ledger.preview(self, wanted: Edit) -> Frame fails Refusal {
   changed(@working_frame(wanted.frame), wanted.change)
 }
 
-pub fn Ledger.apply(edit self, entry: Entry) fails Refusal | Obstacle {
+pub fn Ledger.apply(edit self, entry: Entry) fails Refusal | Obstacle | NothingToUndo {
   // An entry that's refused changes nothing, and only a commit changes the cell's frames.
   claim if fails { identical(self, old self) }
   claim if entry.event is not :commit { identical(@frames, old @frames) }
@@ -287,17 +291,25 @@ pub fn Ledger.apply(edit self, entry: Entry) fails Refusal | Obstacle {
     :change(made) => {
       frame = @preview(made)
       edit draft = @draft else fail Refusal.no_session
+      draft.standing.push(:by_edit(draft.steps.size, draft.frames.get(made.frame)))
       draft.steps.push(Step { at: entry.at, action: :change(made, frame.offset) })
       draft.frames[made.frame] = frame
       prove entries_of(@sessions, @draft) == before + [entry]
     }
-    :revert(_) | :commit | :cancel if not @is_open() => fail Refusal.no_session
+    :revert(_) | :undo | :commit | :cancel if not @is_open() => fail Refusal.no_session
     :revert(made) => {
       restored = @preview_revert(made)
       edit draft = @draft else fail Refusal.no_session
+      draft.standing.push(:by_revert(restored.map((name, _) => (name, draft.frames.get(name)))))
       put_back(edit draft.frames, restored)
       draft.steps.push(Step { at: entry.at, action: :revert(made, restored) })
       prove entries_of(@sessions, @draft) == before + [entry]
+    }
+    :undo => {
+      offsets = @preview_undo()
+      edit draft = @draft else fail Refusal.no_session
+      draft.undo()
+      draft.steps.push(Step { at: entry.at, action: :undo(offsets) })
     }
     :commit => @close(:committed(entry.at))
     :cancel => @close(:canceled(entry.at))
@@ -347,7 +359,7 @@ fn Ledger.close(edit self, outcome: Outcome) {
   }
 
   spec before = @entries()
-  Draft { technician, began, steps, frames } = @draft.take() else return
+  Draft { technician, began, steps, frames, .. } = @draft.take() else return
   @changes.push(if outcome is :committed(_) { changes_of(@frames, frames) } else { Changes {} })
   if outcome is :committed(_) {
     for name, frame in frames { @frames[name] = frame }
@@ -457,6 +469,9 @@ fn record_offsets(edit offsets: Map<Text, Offset>, steps: [Step]) {
     match step.action {
       :change(made, offset) => offsets[made.frame] = offset
       :revert(_, restored) => for name, each in restored { offsets[name] = each.frame.offset }
+      :undo(earlier) => for name, was in earlier {
+        if was is some(offset) { offsets[name] = offset } else { offsets.swap_remove(name) }
+      }
     }
   }
 }

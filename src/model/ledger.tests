@@ -51,7 +51,7 @@ test "limits apply to the sum of a session's corrections" {
 }
 
 test "entries that make no sense are refused" {
-  expect after([each(add_vise, revert(1), :commit, :cancel)]) fails Refusal.no_session
+  expect after([each(add_vise, revert(1), :undo, :commit, :cancel)]) fails Refusal.no_session
   expect after([:begin("ann"), jog_vise(1)]) fails Refusal.unknown_frame
   expect after([:begin("ann"), add_vise, add_vise]) fails Refusal.name_taken
   expect after([
@@ -191,4 +191,46 @@ test "reverting a later session clears the way for an earlier one" {
   later: List<Event> = [jog("vise", 2), :commit, :begin("di")]
   expect after_calibration(later + [revert(2)]) fails Obstacle.changed_since("vise", :x)
   expect after_calibration(later + [revert(3), revert(2), :commit]).vise_x() == 0
+}
+
+fn Ledger.working_frames(self) -> List<Frame?> {
+  ["vise", "tool", "table", "jig", "clamp"].map(name => @working_frame(name))
+}
+
+test "each undo goes back to just before one more line" {
+  lines: List<Event> = [
+    revert(2),
+    add("clamp"),
+    jog("clamp", 1),
+    edit_of("vise", :limit(:x, -9, 9)),
+    jog("vise", 8),
+    jog("jig", 0),
+  ]
+
+  kept = each(0..=lines.size)
+  undone = after_calibration(lines + List.filled(lines.size - kept, Event.undo))
+  expect undone.working_frames() == after_calibration(lines[..kept]).working_frames()
+}
+
+test "an undo passes over what's already undone" {
+  ledger = after_calibration([jog("vise", 1), jog("tool", 1), jog("vise", 2), :undo, :undo])
+  expect ledger.preview_undo() == Map.of_pairs([("vise", some(Offset { x: 1 }))])
+}
+
+test "an undo never reaches into an earlier session" {
+  ending: List<Event> = each([:undo], [:begin("di")], [:commit, :begin("di")])
+  expect after_calibration([jog("vise", 1)].list() + ending + [Event.undo]) fails NothingToUndo {}
+}
+
+test "a frame whose add is undone is gone, and its name is free" {
+  ledger = after_calibration([add("clamp"), jog("clamp", 1), :undo, :undo, :commit])
+  expect not ledger.frames.has("clamp") and not ledger.offsets_after(3).has("clamp")
+  expect ledger.added_by(3).is_empty()
+  expect after_calibration([add("clamp"), :undo, add("clamp"), :commit]).added_by(3) == ["clamp"]
+}
+
+test "what was undone is no part of a later revert" {
+  lines: List<Event> = [jog("vise", 0, 1), revert(2), jog("table", 1), :undo, :undo]
+  ledger = after_calibration(lines + [:commit, :begin("di")])
+  expect ledger.reverted(3) == [("vise", Offset { x: 1 })]
 }

@@ -27,6 +27,7 @@ spec fn event_of(action: Action) -> Event {
   match action {
     :change(made, _) => :change(made)
     :revert(made, _) => :revert(made)
+    :undo(_) => :undo
   }
 }
 
@@ -144,6 +145,19 @@ pub spec fn committed_setting(entries: [Entry], name: Str, axis: Axis) -> Settin
   }
 }
 
+// The position of the last session's latest edit or revert that hasn't been undone.
+pub spec fn undo_point(entries: [Entry]) -> Int? {
+  claim if result is some(at) { 0 <= at < entries.size }
+
+  if entries.size == 0 { return none }
+  (earlier, last) = (entries[..entries.size - 1], entries[entries.size - 1])
+  match last.event {
+    :change(_) | :revert(_) => earlier.size
+    :undo => undo_point(entries[..try undo_point(earlier)])
+    :begin(_) | :commit | :cancel => none
+  }
+}
+
 // An axis as the journal's last session has it.
 spec fn session_setting(entries: [Entry], name: Str, axis: Axis) -> Setting? {
   if entries.size == 0 { return none }
@@ -153,13 +167,15 @@ spec fn session_setting(entries: [Entry], name: Str, axis: Axis) -> Setting? {
     :change(made) if made.frame == name => asked(before, made.change, axis)
     :revert(made) if made.covers(name) =>
       taken_back(before, shift_in(earlier, made.session, name, axis))
-    :change(_) | :revert(_) => before
+    :undo if undo_point(earlier) is some(at) => session_setting(entries[..at], name, axis)
+    :change(_) | :revert(_) | :undo => before
     :begin(_) | :commit | :cancel => committed_setting(earlier, name, axis)
   }
 }
 
 pub spec fn ends_in_session(entries: [Entry]) -> Bool {
-  entries.size > 0 and entries[entries.size - 1].event is :begin(_) | :change(_) | :revert(_)
+  entries.size > 0
+    and entries[entries.size - 1].event is :begin(_) | :change(_) | :revert(_) | :undo
 }
 
 pub spec fn may_follow(entries: [Entry], event: Event) -> Bool {
@@ -167,6 +183,7 @@ pub spec fn may_follow(entries: [Entry], event: Event) -> Bool {
     :begin(_) => true
     :commit | :cancel => ends_in_session(entries)
     :revert(made) => ends_in_session(entries) and may_revert(entries, made)
+    :undo => ends_in_session(entries) and undo_point(entries) is not none
     :change(made) => ends_in_session(entries) and every axis: Axis {
       asked(session_setting(entries, made.frame, axis), made.change, axis) is some(after)
         and after.low <= after.value <= after.high

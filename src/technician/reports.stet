@@ -30,8 +30,17 @@ pub fn history(state: Ledger, name: Str) -> Text fails UnknownFrame {
   var report = ""
   for Excerpt { number, session } in excerpts {
     report.add("{describe_session(number, session)}\n")
-    for step in session.steps {
-      report.add("  {step.at} {describe_action(step.action, name)}\n")
+    var standing = List<Size>()  // the steps that haven't been undone
+    for index, step in session.steps {
+      report.add("  {step.at} {describe_action(step.action, name)}")
+      if step.action is :undo(_) {
+        undone = standing.pop() else panic("an undo has the frames of the step that it takes back")
+        report.add(" {describe_action(session.steps[undone].action, name)}")
+      } else {
+        standing.push(index)
+      }
+
+      report.add("\n")
     }
 
     if session.outcome is :committed(_) and session.steps.last()?.offset_of(name) is some(offset) {
@@ -55,6 +64,7 @@ pub fn sessions(state: Ledger) -> Text {
           for name, _ in restored { edited.add(name) }
           reverted.add(made.session)
         }
+        :undo(_) => {}
       }
     }
 
@@ -115,6 +125,7 @@ fn describe_action(action: Action, name: Str) -> Text {
 
       text
     }
+    :undo(_) => "undo"
   }
 }
 

@@ -17,6 +17,7 @@ fn ledger_of(script: Str) -> Ledger {
 
 fn event_of(typed: Str) -> Event {
   if typed == "begin" { return :begin("ann") }
+  if typed == "undo" { return :undo }
   match requests.parse(typed) else panic("no line is blank") {
     :change(made) => :change(made)
     :revert(made) => :revert(made)
@@ -123,6 +124,47 @@ test "the sessions that were reverted are listed once each, by number" {
       reverted 3 9 10
 
     """)
+}
+
+const slips = """
+  {three_days}
+  2027-01-07T08:00:00Z begin
+  2027-01-07T08:01:00Z revert 3
+  2027-01-07T08:02:00Z add tol z=1:0..2
+  2027-01-07T08:03:00Z jog vise x=2
+  2027-01-07T08:04:00Z undo
+  2027-01-07T08:05:00Z undo
+  2027-01-07T08:06:00Z undo
+  2027-01-07T08:07:00Z commit
+  """
+
+test "an undone edit stays in its frame's history, and the undo says what it took back" {
+  state = ledger_of(slips)
+  expect history(state, "vise") == history(ledger_of(three_days), "vise") + """
+    session 4 by ann, committed at 2027-01-07T08:07:00.000Z
+      2027-01-07T08:01:00.000Z revert 3 x=0.000:-5.000..5.000 rz=0.000:0.000..0.000
+      2027-01-07T08:03:00.000Z jog x=2.000
+      2027-01-07T08:04:00.000Z undo jog x=2.000
+      2027-01-07T08:06:00.000Z undo revert 3 x=0.000:-5.000..5.000 rz=0.000:0.000..0.000
+      result x=-1.500 y=0.000 z=0.000 rx=0.000 ry=0.000 rz=0.125
+
+    """
+
+  expect history(state, "gripper") == history(ledger_of(three_days), "gripper")
+  expect sessions(state).ends_with("Z\n  edited tol vise\n  reverted 3\n")
+}
+
+test "a frame whose add was undone has a history, but no offset" {
+  state = ledger_of(slips)
+  expect history(state, "tol") == """
+    session 4 by ann, committed at 2027-01-07T08:07:00.000Z
+      2027-01-07T08:02:00.000Z add z=1.000:0.000..2.000
+      2027-01-07T08:05:00.000Z undo add z=1.000:0.000..2.000
+
+    """
+
+  expect show(state, "tol") fails UnknownFrame { name: "tol" }
+  expect compared(slips, "3", "4") == "no offset differs\n"
 }
 
 fn compared(script: Str, first: Str, second: Str) -> Text {
