@@ -121,6 +121,8 @@ test "a session goes on after a rejected line" with scenarios {
       ("jog vise", "expected jog FRAME AXIS=AMOUNT ..."),
       ("revert 1", "session 1 has nothing to revert"),
       ("revert vise", "expected revert N [FRAME ...]"),
+      ("undo", "there's nothing to undo"),
+      ("undo 1", "expected undo"),
     )
 
     result = calibrate("{line}\n{two_jogs}commit anyway\n")
@@ -159,7 +161,7 @@ test "any other line after a piped commit discards the session at once" with sce
   with_cell(() => {
     process = session_under_way()
     process.type_text("commit\n# no, wait\n")
-    process.type_bytes(each("cancel", "commit", "jig", "jog vise x=1", [0xff]))
+    process.type_bytes(each("cancel", "commit", "undo", "jig", "jog vise x=1", [0xff]))
     process.type_text("\njig\n")
     expect process.wait_for_exit(1s) == 1
     expect process.stderr() == """
@@ -401,6 +403,135 @@ test "a bad session is taken back, and later corrections stay" with scenarios {
       stdout: tool_at("103.000", "1.500") + vise_at("501.000") + tool_at("100.000", "1.500"),
       stderr: "line 2 is rejected: session 3 has nothing to revert in jig",
     })
+  })
+}
+
+fn undone(line: Int, answers: Str) -> Text { "line {line} is undone\n{answers}" }
+
+test "slips are undone, and the sessions go on as if they'd never been typed" with scenarios {
+  with_empty_disk(() => {
+    misspelled = """
+      add vise x=500:495..505
+      add tol z=100:99..101
+      undo
+      add tool z=10:9..11
+      # wrong height
+
+      undo
+      add tool z=100:99..101
+      commit
+      """
+
+    check_session(1, "ann", misspelled, CommandResult {
+      stdout: vise_at("500.000")
+        + answer_for("tol", "0.000", "100.000")
+        + undone(2, "tol is no longer a frame\n")
+        + tool_at("10.000", "0.000")
+        + undone(4, "tool is no longer a frame\n")
+        + tool_at("100.000", "0.000")
+        + "session 1 is committed\n",
+    })
+
+    widened = """
+      jog vise x=1
+      limit vise x=495..510
+      jog vise x=8
+      undo
+      undo
+      jog vise x=8
+      jog tool z=0.5
+      commit anyway
+      """
+
+    check_session(2, "bob", widened, CommandResult {
+      stdout: vise_at("501.000")
+        + vise_at("501.000")
+        + vise_at("509.000")
+        + undone(3, vise_at("501.000"))
+        + undone(2, vise_at("501.000"))
+        + tool_at("100.500", "0.000")
+        + "session 2 is committed\n",
+      stderr: "line 6 is rejected: vise axis x would be 509.000, outside 495.000..505.000",
+    })
+
+    check_session(3, "cy", "undo\njog vise x=-2\nundo\nundo\ncancel\n", CommandResult {
+      exit_code: 1,
+      stdout: vise_at("499.000") + undone(2, vise_at("501.000")),
+      stderr: "line 4 is rejected: there's nothing to undo",
+    })
+
+    reverted = """
+      revert 2
+      undo
+      revert 2 tool
+      add jig y=5:0..10
+      jog vise x=2
+      undo 2
+      undo
+      undo
+      commit anyway
+      """
+
+    check_session(4, "dee", reverted, CommandResult {
+      stdout: tool_at("100.000", "0.000")
+        + vise_at("500.000")
+        + undone(1, tool_at("100.500", "0.000") + vise_at("501.000"))
+        + tool_at("100.000", "0.000")
+        + "jig x=0.000 y=5.000 z=0.000 rx=0.000 ry=0.000 rz=0.000\n"
+        + vise_at("503.000")
+        + undone(5, vise_at("501.000"))
+        + undone(4, "jig is no longer a frame\n")
+        + "session 4 is committed\n",
+      stderr: "line 6 is rejected: expected undo",
+    })
+
+    expect output_of("compare 0 4") == """
+      frame  at        x      y        z     rx     ry     rz
+      tool   0         -      -        -      -      -      -
+      tool   4     0.000  0.000  100.000  0.000  0.000  0.000
+      vise   0         -      -        -      -      -      -
+      vise   4   501.000  0.000    0.000  0.000  0.000  0.000
+
+      """
+
+    expect output_of("compare 2 4") == """
+      frame  at          x      y        z     rx     ry     rz
+      tool   2       0.000  0.000  100.500  0.000  0.000  0.000
+      tool   4       0.000  0.000  100.000  0.000  0.000  0.000
+      tool   change  0.000  0.000   -0.500  0.000  0.000  0.000
+
+      """
+
+    later = "jog vise x=3\nredo\nundo\nrevert 4\nrevert 2\ncommit anyway\n"
+    check_session(5, "ann", later, CommandResult {
+      stdout: vise_at("504.000")
+        + undone(1, vise_at("501.000"))
+        + tool_at("100.500", "0.000")
+        + tool_at("100.000", "0.000")
+        + vise_at("500.000")
+        + "session 5 is committed\n",
+      stderr: "line 2 is rejected: expected add, jog, limit, revert, undo, commit or cancel",
+    })
+
+    expect output_of("show vise") == """
+      frame             x      y      z     rx     ry     rz
+      vise        500.000  0.000  0.000  0.000  0.000  0.000
+      low limit   495.000  0.000  0.000  0.000  0.000  0.000
+      high limit  505.000  0.000  0.000  0.000  0.000  0.000
+
+      """
+  })
+}
+
+test "an undone revert says nothing of the frames that stayed" with scenarios {
+  with_cell(() => {
+    expect calibrate("add jig x=0:0..1\njog vise x=1\ncommit\n").exit_code == 0
+    expect calibrate("revert 2\nundo\ncommit\n") == CommandResult {
+      stdout: "session 3 {opened}jig stays, since session 2 added it\n"
+        + "vise x=500.000 y=0.000 z=0.000 rx=0.000 ry=0.000 rz=90.000\n"
+        + undone(1, "vise x=501.000 y=0.000 z=0.000 rx=0.000 ry=0.000 rz=90.000\n")
+        + "session 3 is committed\n",
+    }
   })
 }
 

@@ -5,8 +5,8 @@ pub module
 import bytes
 import error
 import io
-import model/frames { Frame }
-import model/ledger { Edit, Entry, Event, Ledger, Obstacle, Restored, Revert }
+import model/frames { Frame, Offset }
+import model/ledger { Edit, Entry, Event, Ledger, NothingToUndo, Obstacle, Restored, Revert }
 import server/wal
 
 const log_name = "journal"
@@ -251,8 +251,8 @@ fn save(_held: WriteLock, edit log: wal.BlockingLog, edit state: Ledger, take ev
 
   claim if fails { identical(state, old state) }
 
-  // An edit or a revert leaves its session open, and the earlier ones as they were.
-  claim if succeeds and event is :change(_) | :revert(_) {
+  // An edit, a revert or an undo leaves its session open, and the earlier ones as they were.
+  claim if succeeds and event is :change(_) | :revert(_) | :undo {
     state.is_open() and identical(state.sessions, old state.sessions)
   }
 
@@ -302,6 +302,27 @@ pub fn Calibration.revert(edit self, wanted: Revert) -> Map<Text, Restored>
   held = lock_to_write(@folder)
   save(held, edit @log, edit @state, :revert(wanted)) catch e { fail failure_of(e) }
   restored
+}
+
+// Journals an undo, and returns the offset of each frame that the undone line edited, or none for
+// a frame that it added.
+pub fn Calibration.undo(edit self) -> Map<Text, Offset?> fails NothingToUndo | Failure {
+  // An undo is only accepted once it's journaled, and one that fails leaves memory as it was.
+  claim if succeeds {
+    any wal.BlockingLog.append(_, record) returned _ { holds(record, :undo) }
+  }
+
+  claim if fails { identical(@state, old @state) }
+
+  // The offsets that the technician is shown are those that a commit would apply.
+  claim if succeeds {
+    every name, offset in result { @state.working_frame(name)?.offset == offset }
+  }
+
+  offsets = @state.preview_undo()
+  held = lock_to_write(@folder)
+  save(held, edit @log, edit @state, :undo) catch e { fail failure_of(e) }
+  offsets
 }
 
 // Applies the whole session, and returns once that would survive a power failure.

@@ -3,8 +3,8 @@ pub module
 
 import io
 import journal/journal { Calibration }
-import model/frames { Breach, Frame }
-import model/ledger { Edit, Ledger, Obstacle, Refusal, Restored, Revert }
+import model/frames { Breach, Offset }
+import model/ledger { Edit, Ledger, NothingToUndo, Obstacle, Refusal, Restored, Revert }
 import ./reports
 import ./requests { Mistake }
 
@@ -34,7 +34,7 @@ pub fn calibrate(folder: Path, technician: Str) -> Bool
     Terminal.is_terminal(:input) returned true or last io.Reader.read_line returned none
   }
 
-  // No line that was read is passed over, nor is a cancel, an edit or a revert that it holds.
+  // No line that was read is passed over, nor is a cancel, an edit, a revert or an undo in it.
   claim before Calibration.commit(_) {
     after io.Reader.read_line(_, _) returned some(line) { requests.parse(line) called }
   }
@@ -50,12 +50,17 @@ pub fn calibrate(folder: Path, technician: Str) -> Bool
     after requests.parse(_) returned some(:revert(wanted)) { Calibration.revert(_, wanted) called }
   }
 
+  claim before Calibration.commit(_) {
+    after requests.parse(_) returned some(:undo) { Calibration.undo called }
+  }
+
   // A piped session doesn't commit in silence after it has left out a line.
   claim before Calibration.commit(_) {
     Terminal.is_terminal(:input) returned true
       or ((after requests.parse(_) failed _ { Stderr.write returned :done })
         and (after Calibration.record(_, _) failed _ { Stderr.write returned :done })
-        and after Calibration.revert(_, _) failed _ { Stderr.write returned :done })
+        and (after Calibration.revert(_, _) failed _ { Stderr.write returned :done })
+        and after Calibration.undo(_) failed _ { Stderr.write returned :done })
   }
 
   // Nor does a later report make up for one that was lost.
@@ -93,6 +98,7 @@ spec fn was_any_rejected() -> Bool {
   requests.parse failed _
     or Calibration.record failed _
     or Calibration.revert failed _
+    or Calibration.undo failed _
     or report_rejection called
 }
 
@@ -108,6 +114,7 @@ fn take_requests(edit session: Calibration) -> Decision
   say("session {session.number} is open: add, jog or limit frames, then commit or cancel")
   is_piped = not Terminal.is_terminal(:input)
   var input = io.stdin(), line_number = 0, has_rejection = false, has_lost_report = false
+  var standing = List<Int>()  // the lines of the edits and reverts that haven't been undone
   while input.read_line() is some(line) {
     invariant has_rejection or not was_any_rejected()
     invariant requests.parse never returned some(:cancel)
@@ -119,15 +126,23 @@ fn take_requests(edit session: Calibration) -> Decision
       Calibration.revert(_, wanted) called
     }
 
+    invariant after requests.parse(_) returned some(:undo) { Calibration.undo called }
     invariant has_lost_report or report_rejection never failed
     invariant has_lost_report or after requests.parse(_) failed _ { Stderr.write returned :done }
     invariant has_lost_report
       or after Calibration.record(_, _) failed _ { Stderr.write returned :done }
     invariant has_lost_report
       or after Calibration.revert(_, _) failed _ { Stderr.write returned :done }
+    invariant has_lost_report or after Calibration.undo(_) failed _ { Stderr.write returned :done }
 
     line_number += 1
-    decision = answer(edit session, line, has_rejection) catch Mistake(mistake) {
+    decision = answer(
+      edit session,
+      edit standing,
+      line,
+      line_number,
+      has_rejection,
+    ) catch Mistake(mistake) {
       report_rejection(line_number, mistake.message) catch _ { has_lost_report = true }
       has_rejection = true
       continue
@@ -168,12 +183,18 @@ fn report_rejection(line_number: Int, reason: Str) fails LostReport {
 }
 
 // Carries out one line, and returns none if the session goes on.
-fn answer(edit session: Calibration, line: [u8], has_rejection: Bool) -> Decision?
-    fails Mistake | journal.Failure | io.Error {
+fn answer(
+  edit session: Calibration,
+  edit standing: List<Int>,
+  line: [u8],
+  line_number: Int,
+  has_rejection: Bool,
+) -> Decision? fails Mistake | journal.Failure | io.Error {
   match try requests.parse(line) {
     :change(wanted) => {
       frame = session.record(wanted) catch Refusal(refusal) { fail explain(wanted, refusal) }
-      say_offset(wanted.frame, frame)
+      standing.push(line_number)
+      say_offset(wanted.frame, frame.offset)
       none
     }
     :revert(wanted) => {
@@ -181,7 +202,16 @@ fn answer(edit session: Calibration, line: [u8], has_rejection: Bool) -> Decisio
         fail explain_revert(wanted, obstacle)
       }
 
+      standing.push(line_number)
       say_reverted(session.state, wanted, restored)
+      none
+    }
+    :undo => {
+      offsets = session.undo() catch NothingToUndo(_) {
+        fail Mistake { message: "there's nothing to undo" }
+      }
+
+      say_undone(standing.pop() else panic("each edit or revert has its line"), offsets)
       none
     }
     // A script or a paste doesn't stop at a rejection, and would commit the rest without it.
@@ -193,18 +223,27 @@ fn answer(edit session: Calibration, line: [u8], has_rejection: Bool) -> Decisio
   }
 }
 
-fn say_offset(name: Str, frame: Frame) fails io.Error {
-  say("{name} {reports.describe(frame.offset)}")
-}
+fn say_offset(name: Str, offset: Offset) fails io.Error { say("{name} {reports.describe(offset)}") }
 
 fn say_reverted(state: Ledger, wanted: Revert, restored: Map<Text, Restored>) fails io.Error {
   var names = restored.keys()
   if wanted.names.is_empty() { names.extend(state.added_by(wanted.session)) }
   for name in names.sorted() {
     if restored.get(name) is some(changed) {
-      say_offset(name, changed.frame)
+      say_offset(name, changed.frame.offset)
     } else {
       say("{name} stays, since session {wanted.session} added it")
+    }
+  }
+}
+
+fn say_undone(line_number: Int, offsets: Map<Text, Offset?>) fails io.Error {
+  say("line {line_number} is undone")
+  for name in offsets.keys().sorted() {
+    if offsets[name] is some(offset) {
+      say_offset(name, offset)
+    } else {
+      say("{name} is no longer a frame")
     }
   }
 }

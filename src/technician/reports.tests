@@ -17,10 +17,10 @@ fn ledger_of(script: Str) -> Ledger {
 
 fn event_of(typed: Str) -> Event {
   if typed == "begin" { return :begin("ann") }
-  if typed == "undo" { return :undo }
   match requests.parse(typed) else panic("no line is blank") {
     :change(made) => :change(made)
     :revert(made) => :revert(made)
+    :undo => :undo
     :commit | :commit_anyway => :commit
     :cancel => :cancel
   }

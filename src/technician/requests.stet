@@ -2,7 +2,7 @@
 import model/frames { Amount, Axis, Component, Limits, Offset }
 import model/ledger { Change, Edit, Revert }
 
-pub type Request = change(Edit) | revert(Revert) | commit | commit_anyway | cancel
+pub type Request = change(Edit) | revert(Revert) | undo | commit | commit_anyway | cancel
 
 pub data Mistake { message: Text }
 
@@ -25,6 +25,7 @@ pub fn parse(line: [u8]) -> Request? fails Mistake {
   if words is ["add", name, ..] { check_new_name(name) }
   match words {
     [] => none
+    ["undo"] => :undo
     ["commit"] => :commit
     ["commit", "anyway"] => :commit_anyway
     ["cancel"] => :cancel
@@ -36,7 +37,8 @@ pub fn parse(line: [u8]) -> Request? fails Mistake {
     ["jog", ..] => fail expected(jog_usage)
     ["limit", ..] => fail expected(limit_usage)
     ["revert"] => fail expected(revert_usage)
-    else => fail expected("add, jog, limit, commit or cancel")
+    ["undo", ..] => fail expected("undo")
+    else => fail expected("add, jog, limit, revert, undo, commit or cancel")
   }
 }
 

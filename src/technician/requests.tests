@@ -9,6 +9,7 @@ test "each kind of line" {
   expect parse(each("", " \t", "# touch point 3")) is none
   expect parse("commit") == :commit
   expect parse(" commit  anyway ") == :commit_anyway
+  expect parse(each("undo", " undo\t")) == :undo
   expect parse("cancel") == :cancel
   expect parse("jog vise rz=-0.25 x=+1") == to_vise(:jog(Offset { x: 1, rz: -0.25 }))
   expect parse("limit vise ry=-2..-0.5") == to_vise(:limit(:ry, -2, -0.5))
@@ -34,7 +35,8 @@ test "a jog reads back as it was written" (correction: Offset) {
 
 test "each mistake says what's wrong" {
   expect mistake_in(each("jig vise x=1", "commit now"))
-    == "expected add, jog, limit, commit or cancel"
+    == "expected add, jog, limit, revert, undo, commit or cancel"
+  expect mistake_in("undo {each("2", "vise", "undo", "# oops")}") == "expected undo"
   expect mistake_in(each("jog vise", "jog vise 1")) == "expected {jog_usage}"
   expect mistake_in(each("add vise", "add vise x=1", "add vise x=1:2")) == "expected {add_usage}"
   expect mistake_in(each("limit vise x=1..2 y=1..2", "limit vise x=-5...5"))
