@@ -12,7 +12,7 @@ import server/scenarios {
   move_clock, power_loss, run_command, set_disk_fault, start_command, read_file_bytes, remove_file,
   write_file,
 }
-import ./plain_cell { Cell, Committed, Line, Nudge, Part, Span }
+import ./plain_cell { Cell, Committed, Line, Nudge, Part, Span, Undoable }
 import ./plain_input { Expected, Typed }
 
 const opened = "is open: add, jog or limit frames, then commit or cancel\n"
@@ -236,10 +236,11 @@ fn check_input(input: [Typed], is_piped: Bool) {
   expect expected == Expected {
     commits: result.exit_code == 0,
     jogs: words_of("history vise").count(line => line == "jog x=0.001"),
+    undone_jogs: words_of("history vise").count(line => line == "undo jog x=0.001"),
     rejected: result.stderr.lines().filter_map(line => rejected_line(line)),
   }
 
-  applied = if expected.commits { expected.jogs } else { 0 }
+  applied = if expected.commits { expected.jogs - expected.undone_jogs } else { 0 }
   expect output_of("show").contains(" 500.{applied.zero_pad(3)} ")
 }
 
@@ -255,8 +256,14 @@ test "any lines around a commit end a session as a plain model says" (
 }
 
 test "no line makes a session forget a rejection" with scenarios {
-  rejected = each(Typed.too_far, Typed.bad_revert, Typed.nonsense)
+  rejected = each(Typed.too_far, Typed.bad_revert, Typed.undo, Typed.nonsense)
   with_cell(() => check_input([rejected, each(Typed.all), :commit], is_piped: each(true, false)))
+}
+
+test "an undo passes over a rejected line, and doesn't make up for it" with scenarios {
+  passed_over = each(Typed.too_far, Typed.nonsense, Typed.blank, Typed.comment)
+  input: List<Typed> = [:jog, :jog, passed_over, :undo, each(Typed.commit, Typed.commit_anyway)]
+  with_cell(() => check_input(input, is_piped: each(true, false)))
 }
 
 test "no run of lines makes a session forget a rejection" (between: TypedLines) with scenarios {
@@ -965,7 +972,7 @@ test "whatever the clock said, compare has a date right or warns" (days: Days) w
 type Ending = commit | cancel | end_of_input | killed | power_cut
 type SessionsBack = Int where 0 <= it <= 4
 type Parts = List<Part> where it.size <= 3
-type Request = line(Line) | revert(back: SessionsBack, parts: Parts)
+type Request = line(Line) | revert(back: SessionsBack, parts: Parts) | undo
 data Shift { lines: List<Request>, ending: Ending } where lines.size <= 8
 type Shifts = List<Shift> where it.size <= 6
 
@@ -1001,14 +1008,18 @@ fn work(shift: Shift, number: Int, edit cell: Cell, past: Map<Int, Committed>) -
   }
 
   process = start_command("cell session bob")
+  var undoable = List<Undoable>()
   for index, request in shift.lines {
+    before = copy cell
     match request {
       :line(line) => {
         process.type_text("{line.typed()}\n")
         if line.carry_out(edit cell) is some(reason) {
           errors.add("line {index + 1} is rejected: {reason}\n")
         } else {
-          accepted.listed.push((line.part(), line.listed()))
+          listed = [(line.part(), line.listed())].list()
+          accepted.listed.extend(listed)
+          undoable.push(Undoable { number: index + 1, before, listed })
           answers.add("{line.part().name} {plain_cell.offset_of(cell[line.part()])}\n")
         }
       }
@@ -1022,7 +1033,19 @@ fn work(shift: Shift, number: Int, edit cell: Cell, past: Map<Int, Committed>) -
 
         accepted.listed.extend(reverted.listed)
         accepted.reverted.push(session)
+        undoable.push(Undoable { number: index + 1, before, listed: reverted.listed })
         answers.add(reverted.answers)
+      }
+      :undo => {
+        process.type_text("undo\n")
+        latest = undoable.pop() else {
+          errors.add("line {index + 1} is rejected: there's nothing to undo\n")
+          continue
+        }
+
+        cell = latest.before
+        for (part, line) in latest.listed { accepted.listed.push((part, "undo {line}")) }
+        answers.add(latest.answers())
       }
     }
   }
@@ -1075,7 +1098,9 @@ fn check_against_model(shifts: [Shift]) {
       edit history = histories.get_or_insert(part, [])
       history.push(heading)
       history.append(lines.map(line => line.1))
-      if shift.ending is :commit { history.push("result {plain_cell.offset_of(cell[part])}") }
+      if shift.ending is :commit and cell.get(part) is some(frame) {
+        history.push("result {plain_cell.offset_of(frame)}")
+      }
     }
 
     cells.push(if shift.ending is :commit { cell } else { copy cells[index] })
@@ -1150,6 +1175,28 @@ test "reverts among edits of the same axes match a plain model" (drawn: [Crowded
 
   shifts[0].lines.insert(0, :line(:add(:tool, roomy, [some(roomy); 5])))
   shifts[0].ending = :commit
+  with_empty_disk(() => check_against_model(shifts))
+}
+
+// An undo only has work to do after a line that was accepted, so most of these lines fit.
+fn slip_or_undo() -> Request {
+  (part, direction) = (sim.one_of(Part.all), sim.one_of([plain_cell.Direction.x, :rz]))
+  roomy = Span { start: sim.one_of([0, 1]), below: 3, above: 4 }
+  match Sim.below(10) {
+    0 => :line(:add(:tool, roomy, [some(roomy); 5]))
+    1 => :line(:limit(part, direction, sim.one_of([-2, -1, 0]), 3))
+    2 | 3 => :revert(sim.one_of([1, 1, 2]), if Sim.below(3) == 0 { [part] } else { [] })
+    4..=6 => :line(:jog(part, Nudge { direction, amount: sim.one_of([-1, 1]) }))
+    else => :undo
+  }
+}
+
+test "undos among edits and reverts match a plain model" (endings: [Ending; 5]) with scenarios {
+  shifts = endings.map(ending => Shift {
+    lines: List.filled_by(8, _ => slip_or_undo()),
+    ending: if Sim.below(4) == 0 { ending } else { :commit },
+  })
+
   with_empty_disk(() => check_against_model(shifts))
 }
 

@@ -201,6 +201,25 @@ pub fn revert(edit cell: Cell, past: Map<Int, Committed>, n: Int, parts: [Part])
   reverted
 }
 
+// An accepted line, with the whole cell as it was just before, and its lines in the histories.
+pub data Undoable { number: Int, before: Cell, listed: List<(Part, Text)> }
+
+// What an undo of the line prints.
+pub fn Undoable.answers(self) -> Text {
+  var answers = "line {@number} is undone\n"
+  for (part, _) in @listed {
+    answers.add(
+      if @before.get(part) is some(frame) {
+        "{part.name} {offset_of(frame)}\n"
+      } else {
+        "{part.name} is no longer a frame\n"
+      }
+    )
+  }
+
+  answers
+}
+
 // An offset, as a session or `history` prints it.
 pub fn offset_of(frame: [Position]) -> Text {
   Direction.all.map(direction => "{direction.name}={number(frame[Int(direction)].value)}").join(" ")
