@@ -676,6 +676,30 @@ test "whatever fails, a revert is in the history of all of its frames or of none
   })
 }
 
+test "whatever fails, an undone line is never applied, and its undo is in all histories or none"
+    with scenarios {
+  with_cell(() => {
+    expect calibrate("{two_jogs}commit\n").exit_code == 0
+    result = simulate(() => calibrate("revert 2\nundo\ncommit\n"))
+    expect shown_after_fault() == jogged_offsets
+    power_loss()
+    expect shown_after_fault() == jogged_offsets
+    is_listed = output_of("history vise").contains(" undo revert 2 ")
+    expect output_of("history gripper").contains(" undo revert 2 ") == is_listed
+    if result.stdout.contains("is undone") { expect is_listed }
+  })
+}
+
+test "an undo can't reach a session that was cut off" with scenarios {
+  with_cell(() => {
+    process = session_under_way()
+    if each(true, false) { power_loss() } else { process.signal(:kill) }
+    result = calibrate("undo\ncommit anyway\n")
+    expect (result.exit_code, result.stderr) == (0, "line 1 is rejected: there's nothing to undo\n")
+    expect output_of("show") == first_offsets
+  })
+}
+
 test "of two sessions that revert the same one at once, only one does" with scenarios {
   with_cell(() => {
     expect calibrate("{two_jogs}commit\n").exit_code == 0
@@ -757,6 +781,18 @@ test "a revert that can't be journaled ends its session, unanswered" with scenar
     expect (process.wait_for_exit(1m), process.stdout()) == (3, "session 3 {opened}")
     set_disk_fault(:ok)
     expect output_of("show") == jogged_offsets
+  })
+}
+
+test "an undo that can't be journaled ends its session, unanswered" with scenarios {
+  with_cell(() => {
+    process = session_under_way()
+    answers = process.stdout()
+    set_disk_fault(each(:full, :error))
+    process.type_text("undo\ncommit anyway\n")
+    expect (process.wait_for_exit(1m), process.stdout()) == (3, answers)
+    set_disk_fault(:ok)
+    expect output_of("show") == first_offsets
   })
 }
 

@@ -41,6 +41,15 @@ test "a replay gives what a revert left in memory" {
   expect vise_x() == 1
 }
 
+test "a replay gives what an undo left in memory" {
+  var session = begin_with([add_vise, jog_vise(1), jog_vise(2), jog_vise(9)])
+  _ = session.undo() catch _ { panic("there are three edits") }
+  in_memory = copy session.state.working_frame("vise")
+  session.commit()
+  expect read("cell").frames.get("vise") == in_memory
+  expect vise_x() == 1
+}
+
 test "a canceled session is journaled, and not applied" {
   begin_with([add_vise]).cancel()
   expect vise_x() is none
