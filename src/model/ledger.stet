@@ -79,7 +79,8 @@ pub type Ledger {
   claim every name: Text { offset_in(@frames, name) == last_committed(@sessions, name) }
   claim if @draft is some(draft) {
     every name: Text {
-      offset_in(draft.frames, name) == last_recorded(draft.steps, name)
+      (draft.frames.get(name) else @frames.get(name))?.offset
+        == last_recorded(draft.steps, name, offset_in(@frames, name))
     }
   }
 
@@ -99,6 +100,11 @@ pub type Ledger {
   claim if @draft is not none { ends_in_session(entries_of(@sessions, @draft)) }
   claim is_replayable(entries_of(@sessions, @draft))
 
+  // What's kept for undos leads back through the session's lines that still stand, and no further.
+  claim if @draft is some(draft) {
+    rewinds(draft.standing, draft.steps, @frames, entries_of(@sessions, @draft))
+  }
+
   // The changes that are kept for reverts are those that the entries give.
   claim @changes.size == @sessions.size
   claim sessions_begun(entries_of(@sessions, @draft))
@@ -114,18 +120,20 @@ pub type Ledger {
 
 spec fn offset_in(frames: Map<Text, Frame>, name: Str) -> Offset? { frames.get(name)?.offset }
 
-spec fn last_recorded(steps: [Step], name: Str) -> Offset? {
-  last = try steps.last()
-  last.offset_of(name) else last_recorded(steps[..steps.size - 1], name)
+// A frame's offset after these steps, given the one that it had before them.
+spec fn last_recorded(steps: [Step], name: Str, before: Offset?) -> Offset? {
+  last = steps.last() else return before
+  if last.edits(name) {
+    last.offset_of(name)
+  } else {
+    last_recorded(steps[..steps.size - 1], name, before)
+  }
 }
 
 spec fn last_committed(sessions: [Session], name: Str) -> Offset? {
   last = try sessions.last()
-  if last.outcome is :committed(_) and last_recorded(last.steps, name) is some(offset) {
-    return offset
-  }
-
-  last_committed(sessions[..sessions.size - 1], name)
+  before = last_committed(sessions[..sessions.size - 1], name)
+  if last.outcome is :committed(_) { last_recorded(last.steps, name, before) } else { before }
 }
 
 pub fn Ledger.new() -> Ledger {
@@ -277,10 +285,28 @@ pub fn Ledger.apply(edit self, entry: Entry) fails Refusal | Obstacle | NothingT
       and every name, each in restored { @working_frame(name) == each.frame }
   }
 
-  // Neither an edit nor a revert rewrites the past, which `history` and `compare` read.
-  claim if entry.event is :change(_) | :revert(_) { identical(@sessions, old @sessions) }
+  // An undo leaves every frame, value and limit as it was just before the line that it takes back.
+  claim if succeeds and entry.event is :undo {
+    undo_point((old self).entries()) is some(at) and every name: Text, axis: Axis {
+      setting_of(@working_frame(name), axis)
+        == session_setting((old self).entries()[..at], name, axis)
+    }
+  }
+
+  // It does what its preview said, and leaves the other frames alone.
+  claim if succeeds and entry.event is :undo {
+    (old self).preview_undo() returns offsets
+      and (every name, offset in offsets { @working_frame(name)?.offset == offset })
+      and every name: Text {
+        offsets.has(name) or @working_frame(name) == (old self).working_frame(name)
+      }
+  }
+
+  // No edit, revert or undo rewrites the past, which `history` and `compare` read.
+  claim if entry.event is :change(_) | :revert(_) | :undo { identical(@sessions, old @sessions) }
 
   spec before = @entries()
+  spec was = @draft
   proof one_more(before, entry)
   match entry.event {
     :begin(technician) => {
@@ -295,21 +321,31 @@ pub fn Ledger.apply(edit self, entry: Entry) fails Refusal | Obstacle | NothingT
       draft.steps.push(Step { at: entry.at, action: :change(made, frame.offset) })
       draft.frames[made.frame] = frame
       prove entries_of(@sessions, @draft) == before + [entry]
+      proof if was is some(from) and @draft is some(to) {
+        rewinds_edit(from, to, @frames, before, entry)
+      }
     }
     :revert(_) | :undo | :commit | :cancel if not @is_open() => fail Refusal.no_session
     :revert(made) => {
       restored = @preview_revert(made)
       edit draft = @draft else fail Refusal.no_session
-      draft.standing.push(:by_revert(restored.map((name, _) => (name, draft.frames.get(name)))))
+      draft.standing.push(replaced_by(restored, draft.frames))
       put_back(edit draft.frames, restored)
       draft.steps.push(Step { at: entry.at, action: :revert(made, restored) })
       prove entries_of(@sessions, @draft) == before + [entry]
+      proof if was is some(from) and @draft is some(to) {
+        rewinds_edit(from, to, @frames, before, entry)
+      }
     }
     :undo => {
       offsets = @preview_undo()
       edit draft = @draft else fail Refusal.no_session
       draft.undo()
       draft.steps.push(Step { at: entry.at, action: :undo(offsets) })
+      prove entries_of(@sessions, @draft) == before + [entry]
+      proof if was is some(from) and @draft is some(to) {
+        rewinds_undo(from, to, @frames, before, entry)
+      }
     }
     :commit => @close(:committed(entry.at))
     :cancel => @close(:canceled(entry.at))
@@ -458,12 +494,12 @@ pub fn Ledger.offsets_after(self, count: Size) -> Map<Text, Offset> {
 
 fn record_offsets(edit offsets: Map<Text, Offset>, steps: [Step]) {
   claim every name: Text {
-    offsets.get(name) == (last_recorded(steps, name) else (old offsets).get(name))
+    offsets.get(name) == last_recorded(steps, name, (old offsets).get(name))
   }
 
   for index, step in steps {
     invariant every name: Text {
-      offsets.get(name) == (last_recorded(steps[..index], name) else (old offsets).get(name))
+      offsets.get(name) == last_recorded(steps[..index], name, (old offsets).get(name))
     }
 
     match step.action {

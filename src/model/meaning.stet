@@ -264,7 +264,7 @@ proof fn one_more(entries: [Entry], entry: Entry) {
       }
   }
 
-  claim ends_in_session(longer) == (entry.event is :begin(_) | :change(_) | :revert(_))
+  claim ends_in_session(longer) == (entry.event is :begin(_) | :change(_) | :revert(_) | :undo)
   claim every name: Text, axis: Axis {
     committed_setting(longer, name, axis)
       == if entry.event is :commit {
@@ -291,8 +291,16 @@ proof fn one_more(entries: [Entry], entry: Entry) {
         } else {
           session_setting(entries, name, axis)
         }
+      } else if entry.event is :undo {
+        session_setting(entries[..undo_point(entries) else entries.size], name, axis)
       } else {
         committed_setting(entries, name, axis)
       }
+  }
+
+  claim undo_point(longer) == match entry.event {
+    :change(_) | :revert(_) => some(entries.size)
+    :undo => if undo_point(entries) is some(at) { undo_point(entries[..at]) } else { none }
+    else => none
   }
 }
