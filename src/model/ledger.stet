@@ -2,7 +2,7 @@
 // and when the journal is replayed, so the two can't disagree.
 pub module
 
-part meaning, reverts, undos
+part meaning, reverts, traces, undos
 
 import bytes { Bytes }
 import ./frames { Amount, Axis, Breach, Component, Frame, Limits, Offset }

@@ -1,0 +1,134 @@
+// Shows that undone lines leave no trace in the frames. Only claims use this.
+part of ledger
+
+// The journal as it would be had the undone lines, and their undos, never been typed. This is
+// worded apart from `undo_point`, so that a slip in that would show.
+pub spec fn without_undone(entries: [Entry]) -> [Entry] {
+  if entries.size == 0 { return [] }
+  (kept, last) = (without_undone(entries[..entries.size - 1]), entries[entries.size - 1])
+  if last.event is :undo { kept[..max(kept.size - 1, 0)] } else { kept + [last] }
+}
+
+// A cell whose sessions had undos can't be told from one where those lines were never typed.
+pub proof fn undone_lines_leave_no_trace(actual: Ledger, tidy: Ledger, name: Text, wanted: Revert) {
+  require tidy.entries() == without_undone(actual.entries())
+
+  // That's so of what `show` reads, and of what `compare` finds at the end of the latest session.
+  claim actual.frames.get(name) == tidy.frames.get(name)
+  claim actual.offsets_after(actual.sessions.size).get(name)
+    == tidy.offsets_after(tidy.sessions.size).get(name)
+
+  // It's so of the open session's frames.
+  claim if actual.is_open() and tidy.is_open() {
+    actual.working_frame(name) == tidy.working_frame(name)
+  }
+
+  // A revert is accepted in both or in neither, and has the same changes to take back.
+  claim may_follow(actual.entries(), :revert(wanted)) == may_follow(tidy.entries(), :revert(wanted))
+  claim every axis: Axis {
+    shift_in(actual.entries(), wanted.session, name, axis)
+      == shift_in(tidy.entries(), wanted.session, name, axis)
+  }
+
+  means_the_same(actual.entries())
+  same_events_follow(actual.entries(), tidy.entries(), :revert(wanted))
+  same_settings(actual.frames.get(name), tidy.frames.get(name))
+  if actual.is_open() and tidy.is_open() {
+    same_settings(actual.working_frame(name), tidy.working_frame(name))
+  }
+}
+
+// There always is such a cell: each line that stands would have been accepted without the others.
+pub proof fn standing_lines_are_accepted(entries: [Entry]) {
+  require is_replayable(entries)
+  claim is_replayable(without_undone(entries))
+
+  means_the_same(entries)
+}
+
+spec fn has_same_past(a: [Entry], b: [Entry]) -> Bool {
+  sessions_begun(a) == sessions_begun(b)
+    and ends_in_session(a) == ends_in_session(b)
+    and (every name: Text, axis: Axis {
+      committed_setting(a, name, axis) == committed_setting(b, name, axis)
+    })
+    and every session: Int, name: Text, axis: Axis {
+      shift_in(a, session, name, axis) == shift_in(b, session, name, axis)
+    }
+}
+
+spec fn has_same_meaning(a: [Entry], b: [Entry]) -> Bool {
+  has_same_past(a, b) and every name: Text, axis: Axis {
+    session_setting(a, name, axis) == session_setting(b, name, axis)
+  }
+}
+
+proof fn same_events_follow(a: [Entry], b: [Entry], event: Event) {
+  require has_same_meaning(a, b), event is not :undo
+  claim may_follow(a, event) == may_follow(b, event)
+
+  if event is :revert(made) {
+    prove every name: Text {
+      has_changes(a, made.session, name) == has_changes(b, made.session, name)
+    }
+
+    prove may_revert(a, made) == may_revert(b, made) by {
+      unfold may_revert(a, made) 1
+      unfold may_revert(b, made) 1
+    }
+  }
+}
+
+proof fn prefix_is_replayable(entries: [Entry], count: Int) {
+  require is_replayable(entries), 0 <= count <= entries.size
+  claim is_replayable(entries[..count])
+}
+
+// The line that an undo would take back is the last one that's kept, and is in the same session.
+proof fn undo_point_is_last_kept(entries: [Entry]) {
+  require is_replayable(entries)
+  claim if undo_point(entries) is some(at) {
+    without_undone(entries) == without_undone(entries[..at]) + [entries[at]]
+      and has_same_past(entries, entries[..at])
+  }
+
+  decreases entries.size
+
+  if entries.size > 0 {
+    (earlier, last) = (entries[..entries.size - 1], entries[entries.size - 1])
+    prove entries == earlier + [last]
+    one_more(earlier, last)
+    if last.event is :undo and undo_point(earlier) is some(at) {
+      prove earlier[..at] == entries[..at]
+      undo_point_is_last_kept(earlier)
+      prefix_is_replayable(entries, at)
+      undo_point_is_last_kept(entries[..at])
+      prove without_undone(entries) == without_undone(entries[..at])
+      if undo_point(entries[..at]) is some(next) { prove entries[..at][..next] == entries[..next] }
+    }
+  }
+}
+
+proof fn means_the_same(entries: [Entry]) {
+  require is_replayable(entries)
+  claim has_same_meaning(entries, without_undone(entries))
+  claim is_replayable(without_undone(entries))
+  decreases entries.size
+
+  if entries.size > 0 {
+    (earlier, last) = (entries[..entries.size - 1], entries[entries.size - 1])
+    prove entries == earlier + [last]
+    one_more(earlier, last)
+    if last.event is not :undo {
+      means_the_same(earlier)
+      same_events_follow(earlier, without_undone(earlier), last.event)
+      one_more(without_undone(earlier), last)
+      prove without_undone(entries) == without_undone(earlier) + [last]
+    } else if undo_point(earlier) is some(at) {
+      undo_point_is_last_kept(earlier)
+      prefix_is_replayable(earlier, at)
+      means_the_same(earlier[..at])
+      prove without_undone(entries) == without_undone(earlier[..at])
+    }
+  }
+}
