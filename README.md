@@ -37,6 +37,7 @@ A session reads these lines, typed or piped, and answers each edit with the fram
 | `jog FRAME AXIS=AMOUNT ...` | Corrects a frame by these amounts. |
 | `limit FRAME AXIS=LOW..HIGH` | Changes an axis's limits, which have to include its present value. |
 | `revert N [FRAME ...]` | Takes back what session N changed, in all frames or in these. |
+| `undo` | Takes back this session's latest `add`, `jog`, `limit` or `revert` that isn't undone yet. |
 | `commit` | Applies the session and exits. After a rejected line, it takes `commit anyway`. |
 | `cancel` | Discards the session and exits, as the end of the input does. |
 
@@ -51,6 +52,12 @@ frames that N added. It's rejected whole if N isn't committed, if there's nothin
 in a named frame, if something that would go back is no longer as N left it, or if the result would
 be outside its limits. To clear the way, revert the later session first. Like any edit, a revert
 only applies if its session commits, and can be reverted in turn. `sessions` gives the numbers.
+
+After an undo, the session goes on as if that line had never been typed, and another undo takes back
+the one before. It answers `line 3 is undone`, and then gives the offset of each frame that line 3
+edited, or says that a frame which it added is no longer one. It passes over rejected lines, which
+still call for `commit anyway`, and is rejected itself if there's nothing left to undo. An undone
+line stays on record: `history` lists it and its undo, and `sessions` still counts it.
 
 A new frame's name may only have printable ASCII characters other than `=` and the space, so that
 none can hide an invisible or look-alike one. A frame that a journal already holds under another
@@ -73,11 +80,11 @@ decimal places. In `compare`, a date means the end of that day in UTC. A time su
 
 `journal.0` and `journal.1` are the log, which only their owner can read. It's never trimmed, and
 each command replays all of it. A million corrections take 70 MB on disk, and about a second and
-250 MB of memory to replay, or up to twice that memory if they're spread over many sessions. A revert
-costs about as much as a jog for each frame that it changes, in up to twice the memory. Back up the
-whole folder, while no session is open.
+250 to 500 MB of memory to replay, depending on how they're spread over sessions. A revert or an undo
+costs about as much as a jog for each frame that it changes, in about twice the memory at most. Back
+up the whole folder, while no session is open.
 
-A build from before `revert` refuses a journal that holds one, as damaged.
+A build from before `revert`, or from before `undo`, refuses a journal that holds one, as damaged.
 
 `last-commit` names the last committed session. If the log has lost that commit, every command
 refuses to run. Restore a backup, or remove `last-commit` to go on from the last whole session. The
@@ -104,13 +111,25 @@ Proved of a revert:
 - What's said below of an edit's entry holds for a revert's too. Which frames' histories list it,
   and which frames are said to stay, is only tested.
 
+Proved of an undo:
+- It leaves the session with exactly the frames, values and limits that it had just before the undone
+  line. It's rejected just when the open session has no edit or revert left, and then changes nothing.
+- A commit gives the frames and offsets that it would have given without the undone lines, and those
+  are what `show` and `compare` report from. A later revert is accepted in just the same cases, and
+  takes back the same changes. The reason for rejecting one, and which frames it says stay, is only
+  tested.
+- It leaves the record of each earlier session as it was, and what's said below of an edit's entry
+  holds for an undo's too. The line number and the frames that it answers with are only tested, as is
+  which frames' histories list it.
+
 Proved of a replay and the history:
 - Replaying the entries that sessions journaled refuses none of them. It gives exactly the frames of
   the last commit, limits included, whatever was journaled after that.
 - An entry's bytes decode to the same entry. An edit or a commit only succeeds once the log has
   accepted its entry, and memory gets that same entry. An edit that fails leaves memory as it was.
-- The history keeps every accepted edit, in order, even if its session was discarded. The edits that
-  are picked for a frame's history are all of its own, under the right sessions, and no others.
+- The history keeps every accepted edit, in order, even if it was undone or its session was
+  discarded. The edits that are picked for a frame's history are all of its own, under the right
+  sessions, and no others.
 
 These proofs stop at the log's files. That the log hands back each record that it accepted, in
 order, and that each is passed on to the replay, is only tested here.
@@ -128,11 +147,11 @@ Proved of the commands:
 - Once a line has been rejected, a session doesn't commit without a line that reads as
   `commit anyway`.
 - A piped session only commits after its input has ended, and never if it holds a `cancel`.
-- Before a commit, each line that was read has been parsed, and each edit or revert tried. That a
-  line which is repeated counts each time is only tested.
-- A piped session that has left out an edit, a revert or a line that it couldn't parse, only commits
-  if standard error has since taken a write, and none of its rejections was lost. What they say is
-  only tested.
+- Before a commit, each line that was read has been parsed, and each edit, revert or undo tried. That
+  a line which is repeated counts each time is only tested.
+- A piped session that has left out an edit, a revert, an undo or a line that it couldn't parse, only
+  commits if standard error has since taken a write, and none of its rejections was lost. What they
+  say is only tested.
 - A frame is only ever added under a name of printable ASCII characters other than `=` and the space.
   That all such names are accepted is only tested.
 
@@ -141,8 +160,8 @@ each has to be handed the lock.
 
 Only tested:
 - That a restart from the files gives the last commit's frames. The tests simulate kills, power
-  cuts and disk faults, and damage the log. They compare runs of adds, jogs, limits and reverts with
-  a plain model, in each answer and in `show`, `history`, `sessions` and `compare`.
+  cuts and disk faults, and damage the log. They compare runs of adds, jogs, limits, reverts and
+  undos with a plain model, in each answer and in `show`, `history`, `sessions` and `compare`.
 - That a reader never sees a commit that the disk then refuses, or that a power cut takes back. The
   tests pause a commit, and a reader, at each file operation.
 - That a slow or suspended reader doesn't hold up a session.
@@ -154,7 +173,7 @@ Only tested:
 - Reading the typed lines and dates, and all that's printed, including the lines of `history` and
   `sessions`.
 
-How fast a journal with many reverts opens was measured by hand.
+How fast a journal with many reverts or undos opens was measured by hand.
 
 The code has three layers: src/model is the offsets and their rules, src/journal is the storage
 engine, and src/technician is the command's input and output.
