@@ -92,7 +92,11 @@ next session writes it again.
 
 ## What's proved, and what's tested
 
-Proved of the offsets in memory:
+The rules for edits, reverts and undos are proved of the engine that works them out in memory. That a
+session hands it just the lines that were typed, once each and in order, and adds no rejection of its
+own, is only tested.
+
+Proved of the offsets:
 - No offset is ever outside its limits. An edit to a known frame, or an add of a new one, is rejected
   only if it would leave an axis outside them, and the rejection carries the first such axis.
 - An accepted edit does exactly what it asks. A jog moves each axis by its amount, an add gives the
@@ -102,34 +106,29 @@ Proved of the offsets in memory:
 - The offsets, now or after any earlier session, are those that the committed sessions recorded.
 
 Proved of a revert:
-- An accepted revert leaves each value and pair of limits that it covers exactly as it was before
-  session N, and changes nothing else. A rejected one changes nothing.
+- An accepted revert puts back exactly the values and limits that session N changed, in all frames
+  or in those that it names, and changes nothing else. A rejected one changes nothing.
 - It never overwrites a value or a pair of limits that differs from what session N left.
-- It leaves the record of each earlier session as it was, which `history` and `compare` report from.
-- It's rejected just when one of its four reasons applies, and the reason that it carries is true.
-  That this is the first to apply, with the first frame and axis, is only tested.
-- What's said below of an edit's entry holds for a revert's too. Which frames' histories list it,
-  and which frames are said to stay, is only tested.
+- It's rejected just when one of the four reasons above applies, and the reason that it carries is
+  true. Which one is given when several apply is only tested.
 
 Proved of an undo:
 - It leaves the session with exactly the frames, values and limits that it had just before the undone
   line. It's rejected just when the open session has no edit or revert left, and then changes nothing.
-- A commit gives the frames and offsets that it would have given without the undone lines, and those
-  are what `show` and `compare` report from. A later revert is accepted in just the same cases, and
-  takes back the same changes. The reason for rejecting one, and which frames it says stay, is only
-  tested.
-- It leaves the record of each earlier session as it was, and what's said below of an edit's entry
-  holds for an undo's too. The line number and the frames that it answers with are only tested, as is
-  which frames' histories list it.
+- A commit gives the frames, values and limits that the accepted lines would have given without the
+  undone ones. That leaves out a rejected line, even if an undone one caused its rejection.
+- Undone lines make no difference to whether a later revert is accepted, or to what it takes back.
+  That they make none to its answer or its reason for rejection is only tested.
 
-Proved of a replay and the history:
+Proved of a replay and the history, where an edit may also be a revert or an undo:
 - Replaying the entries that sessions journaled refuses none of them. It gives exactly the frames of
   the last commit, limits included, whatever was journaled after that.
-- An entry's bytes decode to the same entry. An edit or a commit only succeeds once the log has
-  accepted its entry, and memory gets that same entry. An edit that fails leaves memory as it was.
+- An edit or a commit only succeeds once the log has accepted its entry, which reads back as just
+  what memory got. An edit that fails leaves memory as it was.
+- No edit alters the record of an earlier session, which `history` and `compare` report from.
 - The history keeps every accepted edit, in order, even if it was undone or its session was
-  discarded. The edits that are picked for a frame's history are all of its own, under the right
-  sessions, and no others.
+  discarded. A frame's history has all of its own edits, under the right sessions, and no others.
+  Which frames a revert or an undo is listed under is only tested.
 
 These proofs stop at the log's files. That the log hands back each record that it accepted, in
 order, and that each is passed on to the replay, is only tested here.
@@ -141,19 +140,20 @@ Proved of the commands:
   recovered. That recovery makes it survive a power cut is only tested.
 - No session begins without trying to bring `last-commit` up to date.
 - A reader that takes no lock only shows the commit that `last-commit` names.
-- A session only commits after a line that reads as a commit. `main` returns 0 for a session if its
-  commit succeeded, and not otherwise. That the process then exits with 0, even if its output is
-  lost, is only tested, as are the other exit codes.
+- A session only commits after a line that reads as a commit.
+- Once a session has opened, the program returns 0 just if its commit succeeded. It's only tested that
+  a session which can't open never exits with 0, that lost output doesn't change a 0, and that each
+  failure has the right code.
 - Once a line has been rejected, a session doesn't commit without a line that reads as
   `commit anyway`.
-- A piped session only commits after its input has ended, and never if it holds a `cancel`.
-- Before a commit, each line that was read has been parsed, and each edit, revert or undo tried. That
-  a line which is repeated counts each time is only tested.
-- A piped session that has left out an edit, a revert, an undo or a line that it couldn't parse, only
-  commits if standard error has since taken a write, and none of its rejections was lost. What they
-  say is only tested.
-- A frame is only ever added under a name of printable ASCII characters other than `=` and the space.
-  That all such names are accepted is only tested.
+- A piped session only commits after its input has ended, and never if it has read a `cancel`.
+  That it reads its input faithfully isn't proved, and REVIEWS.md has a bug there: a file that changes
+  during the session can be committed without its new lines, or as a mix of old and new.
+- Before a commit, each line that was read has been parsed, and each edit, revert or undo tried.
+- A piped session that has left out a line only commits if it has since written to standard error,
+  and no notice of a rejection was lost. The reason that follows a notice can still be lost.
+- A new frame's name only has printable ASCII characters other than `=` and the space. That all such
+  names are accepted is only tested.
 
 The compiler checks that only one function opens the log to write and only one appends to it, and
 each has to be handed the lock.
@@ -170,8 +170,8 @@ Only tested:
   wait. The tests compare drawn inputs with a plain model.
 - That a frame with an older name outside ASCII can still be used.
 - That `compare` warns when a wrong clock has stamped the commits around a date out of order.
-- Reading the typed lines and dates, and all that's printed, including the lines of `history` and
-  `sessions`.
+- Reading the typed lines and dates, and all that's printed. That includes the answer to a revert or
+  an undo, and the lines of `show`, `history`, `sessions` and `compare`.
 
 How fast a journal with many reverts or undos opens was measured by hand.
 
