@@ -337,6 +337,36 @@ fn tool_at(z: Str, rz: Str) -> Text { "tool x=0.000 y=0.000 z={z} rx=0.000 ry=0.
 
 fn vise_at(x: Str) -> Text { answer_for("vise", x, "0.000") }
 
+const inner_return = "a carriage return can't be inside a line"
+
+test "a carriage return doesn't hide a request in a comment" with scenarios {
+  with_empty_disk(() => {
+    setup = "add vise x=500:495..505\r\n# probe run\r \r\n\radd tool z=100:99..101\r\n"
+    check_session(1, "ann", "{setup}commit\r\n# done\r", CommandResult {
+      stdout: vise_at("500.000") + tool_at("100.000", "0.000") + "session 1 is committed\n",
+    })
+
+    hidden_jog = "jog vise x=1\n# then the tool\rjog tool z=0.5\ncommit\n"
+    check_session(2, "bob", hidden_jog, CommandResult {
+      exit_code: 1,
+      stdout: vise_at("501.000"),
+      stderr: "line 2 is rejected: {inner_return}\n",
+    })
+
+    check_session(3, "bob", "jog vise x=1\ncommit\n# done\rcancel\r", CommandResult {
+      exit_code: 1,
+      stdout: vise_at("501.000"),
+      stderr: "line 3 is rejected: nothing may follow the commit on line 2\n",
+    })
+
+    split_jog = "jog tool\rz=0.5\njog vise x=0.25\njog tool z=0.25\ncommit anyway\n"
+    check_session(4, "cy", split_jog, CommandResult {
+      stdout: vise_at("500.250") + tool_at("100.250", "0.000") + "session 4 is committed\n",
+      stderr: "line 1 is rejected: {inner_return}\n",
+    })
+  })
+}
+
 test "a bad session is taken back, and later corrections stay" with scenarios {
   with_empty_disk(() => {
     setup = "add vise x=500:495..505\nadd tool z=100:99..101 rz=0:-2..2\n"
