@@ -229,8 +229,12 @@ fn rejected_line(printed: Str) -> Int? {
 }
 
 fn check_input(input: [Typed], is_piped: Bool) {
-  result =
-    run_command("cell session ann", input: plain_input.text_of(input), has_terminal: not is_piped)
+  check_text(plain_input.text_of(input), input, is_piped)
+}
+
+// Checks that a session takes this text for these lines.
+fn check_text(text: Str, input: [Typed], is_piped: Bool) {
+  result = run_command("cell session ann", input: text, has_terminal: not is_piped)
   expect result.exit_code is 0 | 1
   expected = plain_input.expected_of(input, is_piped)
   expect expected == Expected {
@@ -253,6 +257,19 @@ test "any lines around a commit end a session as a plain model says" (
 ) with scenarios {
   commit = if is_anyway { Typed.commit_anyway } else { Typed.commit }
   with_cell(() => check_input(before + [commit] + after, is_piped: each(true, false)))
+}
+
+type Pieces = List<Typed> where it.size <= 3
+type JoinedLines = List<Pieces> where it.size <= 3
+
+test "wherever carriage returns fall, each request is applied or reported" (
+  before: JoinedLines,
+  after: JoinedLines,
+) with scenarios {
+  lines = before + [[Typed.commit_anyway].list()] + after
+  ending = each("\n", "\r\n", "\r\r\n\r")
+  text = lines.map(pieces => pieces.map(piece => piece.line).join("\r")).join(ending)
+  with_cell(() => check_text(text, lines.map(pieces => plain_input.joined(pieces)), is_piped: true))
 }
 
 test "no line makes a session forget a rejection" with scenarios {

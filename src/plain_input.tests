@@ -17,6 +17,15 @@ pub table Typed | line: Str {
 
 pub fn text_of(input: [Typed]) -> Text { input.map(typed => "{typed.line}\n").join("") }
 
+// What a line counts as if it has these, with carriage returns between them.
+pub fn joined(pieces: [Typed]) -> Typed {
+  match pieces.filter(piece => piece is not :blank) {
+    [] => :blank
+    [only] => only
+    else => :nonsense
+  }
+}
+
 pub data Expected {
   commits: Bool = false,
   jogs: Int = 0,  // those that are journaled

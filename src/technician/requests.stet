@@ -19,6 +19,11 @@ pub fn parse(line: [u8]) -> Request? fails Mistake {
     wanted.frame.chars.all(c => c is '!'..='~' and c != '=')
   }
 
+  // What an editor may show as two lines is never skipped, or taken for one request.
+  claim every first in 0..line.size, middle in first..line.size, last in middle..line.size {
+    if not line[first].is_space() and line[middle] == '\r' and not line[last].is_space() { fails }
+  }
+
   if line.trim().starts_with("#") { return none }
   text = line.utf8() else fail Mistake { message: "the line isn't UTF-8" }
   words = text.words().list()

@@ -70,6 +70,15 @@ test "whatever else is wrong with an add, it's told its name's first character o
   expect digits.parse_digits(16) == u64(Int(first))
 }
 
+test "whatever else a line has, it's told of a carriage return just if one is inside it" (
+  before: List<u8>,
+  after: List<u8>,
+) {
+  line = concat([each("", " ", "#", "jog vise", "add \u{e9}"), before, "\r", after])
+  is_inside = line.split('\r').filter(piece => piece.any(byte => not byte.is_space())).size > 1
+  expect (mistake_in(line) == "a carriage return can't be inside a line") == is_inside
+}
+
 test "a number is never rounded or guessed at" {
   number =
     each("", "0.0001", "1,5", "nan", "--1", "1mm", "1000000000000.001", "99999999999999999999")
