@@ -58,7 +58,10 @@
 - A piped session stays open after its commit until the input ends, and keeps other sessions out.
   The first request that follows the commit discards it at once, and `history` calls it canceled.
 - A plain `commit` that's refused after a rejection is only a rejected line, so others may follow it.
-- Blank lines and lines that start with `#` are skipped.
+- Blank lines and lines that start with `#` are skipped, unless a carriage return is inside them.
+- A line with a carriage return inside it is told so, whatever else is wrong with it. After a piped
+  commit, it's told that nothing may follow the commit. White space is the ASCII space, tab, form feed
+  and carriage return.
 - A line that isn't understood is told "expected add, jog, limit, revert, undo, commit or cancel".
   The opening line names neither `revert` nor `undo`.
 - A rejected line isn't journaled. A jog on several axes is rejected whole, and names the first axis
@@ -69,7 +72,7 @@
 - A frame's name is compared byte by byte, so its case matters. Once a frame is committed, it can't
   be removed or renamed.
 - An `add` whose name has a character outside ASCII is told the first one, as in `U+200B`, whatever
-  else is wrong with the line, so long as it's UTF-8.
+  else is wrong with the line, so long as it's UTF-8 and has no carriage return inside it.
 - If an edit or an undo can't be journaled, or standard output fails before the commit, the session
   is discarded, and exits with 3. So is a piped session at its `commit anyway`, if standard error
   couldn't take one of its rejections.

@@ -41,6 +41,9 @@ A session reads these lines, typed or piped, and answers each edit with the fram
 | `commit` | Applies the session and exits. After a rejected line, it takes `commit anyway`. |
 | `cancel` | Discards the session and exits, as the end of the input does. |
 
+Only a line feed ends a line. Carriage returns at either end of a line are ignored. A line that has
+one inside it, with more than white space on both sides, is rejected, even if it's a comment.
+
 At a terminal, a commit takes effect at once. Otherwise it has to be the last request, and takes
 effect when the input ends, so **a program that drives a session has to close its input**. Blank
 lines and comments may follow it. Any other line, even `cancel`, is rejected, and the session is
@@ -149,6 +152,7 @@ Proved of the commands:
 - A piped session only commits after its input has ended, and never if it has read a `cancel`.
   That it reads its input faithfully isn't proved, and REVIEWS.md has a bug there: a file that changes
   during the session can be committed without its new lines, or as a mix of old and new.
+- A line with a carriage return inside it is never skipped as a comment, or taken for a request.
 - Before a commit, each line that was read has been parsed, and each edit, revert or undo tried.
 - A piped session that has left out a line only commits if it has since written to standard error,
   and no notice of a rejection was lost. The reason that follows a notice can still be lost.

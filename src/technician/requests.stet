@@ -24,6 +24,10 @@ pub fn parse(line: [u8]) -> Request? fails Mistake {
     if not line[first].is_space() and line[middle] == '\r' and not line[last].is_space() { fails }
   }
 
+  if line.trim().has('\r') {
+    fail Mistake { message: "a carriage return can't be inside a line" }
+  }
+
   if line.trim().starts_with("#") { return none }
   text = line.utf8() else fail Mistake { message: "the line isn't UTF-8" }
   words = text.words().list()

@@ -5,6 +5,12 @@ fn mistake_in(line: [u8]) -> Text {
   "accepted"
 }
 
+const inner_return = "a carriage return can't be inside a line"
+
+fn has_inner_return(line: [u8]) -> Bool {
+  line.split('\r').filter(piece => piece.any(byte => not byte.is_space())).size > 1
+}
+
 test "each kind of line" {
   expect parse(each("", " \t", "# touch point 3")) is none
   expect parse("commit") == :commit
@@ -64,7 +70,13 @@ test "whatever else is wrong with an add, it's told its name's first character o
   rest: Text,
 ) {
   name = concat([start.filter(byte => not byte.is_space()), "{first}{rest}"])
-  message = mistake_in(concat(["add ", name, each(" x=0:0..1", " x=0", "")]))
+  line = concat(["add ", name, each(" x=0:0..1", " x=0", "")])
+  message = mistake_in(line)
+  if has_inner_return(line) {
+    expect message == inner_return
+    return
+  }
+
   (_, some(digits)) = message.cut_text("U+") else panic("no character is named in: {message}")
   expect digits.size >= 4 and digits == digits.upper_ascii()
   expect digits.parse_digits(16) == u64(Int(first))
@@ -75,8 +87,7 @@ test "whatever else a line has, it's told of a carriage return just if one is in
   after: List<u8>,
 ) {
   line = concat([each("", " ", "#", "jog vise", "add \u{e9}"), before, "\r", after])
-  is_inside = line.split('\r').filter(piece => piece.any(byte => not byte.is_space())).size > 1
-  expect (mistake_in(line) == "a carriage return can't be inside a line") == is_inside
+  expect (mistake_in(line) == inner_return) == has_inner_return(line)
 }
 
 test "a number is never rounded or guessed at" {
