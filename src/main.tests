@@ -589,6 +589,39 @@ test "an undone revert says nothing of the frames that stayed" with scenarios {
   })
 }
 
+test "the list of sessions leaves out lines that were undone" with scenarios {
+  with_empty_disk(() => {
+    misspelled = """
+      add vise x=500:495..505
+      add tol z=100:99..101
+      undo
+      add tool z=100:99..101
+      jog tool z=0.5
+      undo
+      cancel
+      """
+
+    expect calibrate(misspelled).exit_code == 1
+    expect run_command("cell session bob", input: "add jig y=5:0..10\nundo\ncancel\n").exit_code
+      == 1
+    expect output_of("sessions") == """
+      session 1 by ann, canceled, so not applied
+        edited tool vise
+      session 2 by bob, canceled, so not applied
+
+      """
+  })
+}
+
+test "a session whose revert was undone isn't listed as having reverted" with scenarios {
+  with_cell(() => {
+    expect calibrate("jog vise x=1\ncommit\n").exit_code == 0
+    expect calibrate("revert 2\nundo\ncommit\n").exit_code == 0
+    expect words_of("sessions").last_items(3)
+      == ["session 2 by ann, committed at", "edited vise", "session 3 by ann, committed at"]
+  })
+}
+
 test "a name that only looks like a frame's can't be added" with scenarios {
   with_cell(() => {
     (name, code) = each(("vi\u{200b}se", "U+200B"), ("v\u{456}se", "U+0456"))
