@@ -1099,18 +1099,20 @@ fn words_of(command: Str) -> List<Text> {
     .map(line => line.words().filter(word => time.parse(word) is none).join(" "))
 }
 
-// The lines that a shift adds to the frames' histories, and the sessions that it reverted.
-data Accepted { listed: List<(Part, Text)> = [], reverted: List<Int> = [] }
+// The lines that a shift adds to the frames' histories, and those of its own that aren't undone.
+data Accepted { listed: List<(Part, Text)> = [], standing: List<Undoable> = [] }
 
 // What `sessions` lists under the heading of the session with this number.
 fn Accepted.summary(self, number: Int) -> List<Text> {
   var edited = "", reverted = ""
   for part in Part.all {
-    if @listed.any(line => line.0 == part) { edited.add(" {part.name}") }
+    if @standing.any(line => line.listed.any(entry => entry.0 == part)) {
+      edited.add(" {part.name}")
+    }
   }
 
   for session in 0..number {
-    if @reverted.has(session) { reverted.add(" {session}") }
+    if @standing.any(line => line.reverted == session) { reverted.add(" {session}") }
   }
 
   ["edited{edited}", "reverted{reverted}"].filter(line => line.has(' '))
@@ -1124,7 +1126,6 @@ fn work(shift: Shift, number: Int, edit cell: Cell, past: Map<Int, Committed>) -
   }
 
   process = start_command("cell session bob")
-  var undoable = List<Undoable>()
   for index, request in shift.lines {
     before = copy cell
     match request {
@@ -1135,7 +1136,7 @@ fn work(shift: Shift, number: Int, edit cell: Cell, past: Map<Int, Committed>) -
         } else {
           listed = [(line.part(), line.listed())].list()
           accepted.listed.extend(listed)
-          undoable.push(Undoable { number: index + 1, before, listed })
+          accepted.standing.push(Undoable { number: index + 1, before, listed })
           answers.add("{line.part().name} {plain_cell.offset_of(cell[line.part()])}\n")
         }
       }
@@ -1148,13 +1149,18 @@ fn work(shift: Shift, number: Int, edit cell: Cell, past: Map<Int, Committed>) -
         }
 
         accepted.listed.extend(reverted.listed)
-        accepted.reverted.push(session)
-        undoable.push(Undoable { number: index + 1, before, listed: reverted.listed })
+        accepted.standing.push(Undoable {
+          number: index + 1,
+          before,
+          listed: reverted.listed,
+          reverted: session,
+        })
+
         answers.add(reverted.answers)
       }
       :undo => {
         process.type_text("undo\n")
-        latest = undoable.pop() else {
+        latest = accepted.standing.pop() else {
           errors.add("line {index + 1} is rejected: there's nothing to undo\n")
           continue
         }

@@ -202,7 +202,12 @@ pub fn revert(edit cell: Cell, past: Map<Int, Committed>, n: Int, parts: [Part])
 }
 
 // An accepted line, with the whole cell as it was just before, and its lines in the histories.
-pub data Undoable { number: Int, before: Cell, listed: List<(Part, Text)> }
+pub data Undoable {
+  number: Int,
+  before: Cell,
+  listed: List<(Part, Text)>,
+  reverted: Int? = none,  // the session, if the line is a revert
+}
 
 // What an undo of the line prints.
 pub fn Undoable.answers(self) -> Text {

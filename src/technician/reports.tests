@@ -151,7 +151,7 @@ test "an undone edit stays in its frame's history, and the undo says what it too
     """
 
   expect history(state, "gripper") == history(ledger_of(three_days), "gripper")
-  expect sessions(state).ends_with("Z\n  edited tol vise\n  reverted 3\n")
+  expect sessions(state).ends_with("session 4 by ann, committed at 2027-01-07T08:07:00.000Z\n")
 }
 
 test "a frame whose add was undone has a history, but no offset" {
