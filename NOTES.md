@@ -1,11 +1,7 @@
 # Notes
 
 ## Open questions about the spec
-- Should `sessions` leave out what was undone? It lists a session's accepted edits and reverts, as it
-  did, so a committed session can say `reverted 2` though that line was undone. `history` shows the
-  undo.
-- How should `history` show an undo? An undone edit keeps its line, by rule 6, and the undo gets one
-  of its own, such as `undo jog x=8.000`.
+None.
 
 ## Rules that must always hold
 1. After a restart, each session is there completely or not at all.
@@ -33,6 +29,7 @@
     undone line. An undo never reaches into an earlier session.
 16. Once a session commits, `show`, `compare` and a later revert of it give what they would have given
     without its undone lines.
+17. `sessions` never counts an undone line, whatever became of its session.
 
 ## Other rules that a user would notice
 - Sessions add frames. Each frame has its own limits, which are journaled like any correction.
@@ -80,9 +77,10 @@
   large, is told that it isn't committed. Every word after it is taken for a frame's name.
 - A revert or an undo is journaled whole, so after a crash it's in the history of all of its frames
   or of none.
+- In `history`, an undone edit keeps its line, and the undo has its own, such as `undo jog x=8.000`.
 - A name whose `add` was undone keeps that history, with no result. An undo can't be undone.
 - In `sessions`, a revert has edited the frames that it changed, and not those that stay. An edit
-  counts even if it moved nothing, was undone, or its session was discarded.
+  counts even if it moved nothing, or its session was discarded.
 - A session counts from the time of its commit. If the clock was set back, a date stops at the first
   commit that's stamped later. `compare` warns if the commit on either side of that cut is stamped
   out of order, or if the first one that's left out is stamped in the future. A wrong clock that

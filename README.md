@@ -60,7 +60,8 @@ After an undo, the session goes on as if that line had never been typed, and ano
 the one before. It answers `line 3 is undone`, and then gives the offset of each frame that line 3
 edited, or says that a frame which it added is no longer one. It passes over rejected lines, which
 still call for `commit anyway`, and is rejected itself if there's nothing left to undo. An undone
-line stays on record: `history` lists it and its undo, and `sessions` still counts it.
+line stays on record: `history` lists it and its undo. `sessions` leaves it out, so a session whose
+lines were all undone has only its heading there.
 
 A new frame's name may only have printable ASCII characters other than `=` and the space, so that
 none can hide an invisible or look-alike one. A frame that a journal already holds under another
@@ -120,6 +121,8 @@ Proved of an undo:
   line. It's rejected just when the open session has no edit or revert left, and then changes nothing.
 - A commit gives the frames, values and limits that the accepted lines would have given without the
   undone ones. That leaves out a rejected line, even if an undone one caused its rejection.
+- The lines that `sessions` counts are just those that weren't undone. Naming their frames and the
+  sessions that they reverted is only tested.
 - Undone lines make no difference to whether a later revert is accepted, or to what it takes back.
   That they make none to its answer or its reason for rejection is only tested.
 

@@ -98,6 +98,33 @@ fn Draft.undo(edit self) {
   }
 }
 
+// Returns the positions of the session's edits and reverts that weren't undone, in order.
+pub fn Session.standing_steps(self) -> List<Size> {
+  claim @keeps(result, @steps.size)
+
+  var standing = List<Size>()
+  for at, step in @steps {
+    invariant @keeps(standing, at)
+
+    if step.action is :undo(_) {
+      _ = standing.pop() else panic("an undo has a line to take back")
+    } else {
+      standing.push(at)
+    }
+  }
+
+  standing
+}
+
+// Of the session's first `count` steps, these are the ones left once undone lines are taken out.
+spec fn Session.keeps(self, positions: [Size], count: Int) -> Bool {
+  kept = without_undone(session_entries(@technician, @began, @steps[..count]))
+  kept.size == positions.size + 1 and every index, at in positions {
+    at < count
+      and kept[index + 1] == Entry { at: @steps[at].at, event: event_of(@steps[at].action) }
+  }
+}
+
 // Each of these leads back to just before its line, from just before the next one that stands.
 spec fn rewinds(
   standing: [Replaced],

@@ -52,19 +52,20 @@ pub fn history(state: Ledger, name: Str) -> Text fails UnknownFrame {
 }
 
 // Lists every session, oldest first, with the frames that it edited and the sessions it reverted.
+// Lines that were undone don't count.
 pub fn sessions(state: Ledger) -> Text {
   var report = ""
   for index, session in state.sessions {
     report.add("{describe_session(index + 1, session)}\n")
     var edited = Set<Text>(), reverted = Set<Int>()
-    for step in session.steps {
-      match step.action {
+    for at in session.standing_steps() {
+      match session.steps[at].action {
         :change(made, _) => edited.add(made.frame)
         :revert(made, restored) => {
           for name, _ in restored { edited.add(name) }
           reverted.add(made.session)
         }
-        :undo(_) => {}
+        :undo(_) => panic("an undo isn't among the steps that stand")
       }
     }
 
