@@ -1000,6 +1000,35 @@ test "a deleted log isn't taken for a new cell" with scenarios {
   })
 }
 
+const unreadable = "its log can't be read, so restore a backup"
+
+// Checks that every command is refused for this reason, and leaves the log alone.
+fn check_refused(detail: Str) {
+  before = log_files()
+  for command in every_command {
+    expect run_command("cell {command}", input: "commit\n") == damage_report(detail)
+    expect log_files() == before
+  }
+}
+
+test "a log that's cut in what it copied when it moved needs a backup" with scenarios {
+  with_cell(() => {
+    switch_log_files()
+    (name, contents) = log_file()
+    write_file(name, contents[..200])
+    check_refused(unreadable)
+    remove_file("cell/last-commit")
+    check_refused(unreadable)
+  })
+}
+
+test "files that were never a log need a backup" with scenarios {
+  with_cell(() => {
+    for (name, _) in log_files() { write_file(name, "not a log\n".repeat(20)) }
+    check_refused(unreadable)
+  })
+}
+
 test "history has the corrections of committed and discarded sessions" with scenarios {
   with_cell(() => {
     expect calibrate("jog vise x=1\ncancel").exit_code == 1
