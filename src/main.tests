@@ -903,16 +903,21 @@ fn log_file() -> (Text, List<u8>) {
   log_files().max_by(file => file.1.size) else panic("there are two")
 }
 
+// Flips bits in one byte of the log, or else cuts it there.
+fn damage_log(from_end: u16, flipped_bits: u8?) {
+  (name, saved) = log_file()
+  var contents = copy saved
+  last = contents.find_last_where(byte => byte != 0) else panic("the file is all padding")
+  at = last - Int(from_end) % (last + 1)
+  if flipped_bits is some(bits) { contents[at] ^= bits } else { contents.truncate(at) }
+  write_file(name, contents)
+}
+
 test "a damaged or shortened journal never gives wrong offsets" (from_end: u16, flipped_bits: u8?)
     with scenarios {
   with_cell(() => {
     expect calibrate("{two_jogs}commit\n").exit_code == 0
-    (name, saved) = log_file()
-    var contents = copy saved
-    last = contents.find_last_where(byte => byte != 0) else panic("the file is all padding")
-    at = last - Int(from_end) % (last + 1)
-    if flipped_bits is some(bits) { contents[at] ^= bits } else { contents.truncate(at) }
-    write_file(name, contents)
+    damage_log(from_end, flipped_bits)
 
     result = run_command("cell show")
     if result.exit_code == 0 {
@@ -1026,6 +1031,46 @@ test "files that were never a log need a backup" with scenarios {
   with_cell(() => {
     for (name, _) in log_files() { write_file(name, "not a log\n".repeat(20)) }
     check_refused(unreadable)
+  })
+}
+
+test "however the log is damaged, a backup is asked for just if removing the marker won't do" (
+  from_end: u16,
+  flipped_bits: u8?,
+) with scenarios {
+  with_cell(() => {
+    (has_moved, number) = each((false, 2), (true, 4))
+    if has_moved { switch_log_files() }
+    expect calibrate("{two_jogs}commit\n").exit_code == 0
+    damage_log(from_end, flipped_bits)
+
+    result = run_command("cell show")
+    if result == damage_report("session {number} was committed, but that record is gone") {
+      remove_file("cell/last-commit")
+      expect calibrate("commit\n").exit_code == 0
+      expect words_of("show").all(line => not line.contains("500.250"))
+    } else if result != CommandResult { stdout: jogged_offsets } {
+      check_refused(unreadable)
+      remove_file("cell/last-commit")
+      check_refused(unreadable)
+    }
+  })
+}
+
+test "a journal from a later build isn't told to restore a backup" with scenarios {
+  with_cell(() => {
+    main_host().run_function(() => {
+      var log = wal.open_blocking("cell", "journal", _ => true)
+      log.append("an entry of a new kind")
+    })
+
+    before = log_files()
+    for command in every_command {
+      result = run_command("cell {command}", input: "commit\n")
+      expect result.exit_code == 3 and result.stderr.contains("later release")
+      expect not result.stderr.contains("backup")
+      expect log_files() == before
+    }
   })
 }
 
