@@ -88,11 +88,15 @@ each command replays all of it. A million corrections take 70 MB on disk, and ab
 costs about as much as a jog for each frame that it changes, in about twice the memory at most. Back
 up the whole folder, while no session is open.
 
-A build from before `revert`, or from before `undo`, refuses a journal that holds one, as damaged.
+`last-commit` names the last committed session, so that a log which has lost its end is noticed.
+Every command refuses a damaged journal with exit code 3, and says what's wrong:
 
-`last-commit` names the last committed session. If the log has lost that commit, every command
-refuses to run. Restore a backup, or remove `last-commit` to go on from the last whole session. The
-next session writes it again.
+| It says | What helps |
+|-|-|
+| `session N was committed, but that record is gone` | The log has lost its end. Restore a backup, or remove `last-commit` to go on from the last whole session that's left. The next session writes it again. If the larger of the log's two files is missing, no session is left, and only a backup helps. |
+| `last-commit doesn't hold a session's number` | Remove `last-commit`. Until it's written again, a lost commit isn't noticed. |
+| `its log can't be read, so restore a backup` | Only a backup helps, and removing `last-commit` doesn't. The log has a flipped bit, say, or is cut in the part that was copied when it last moved between its two files. It's left as it is. |
+| `this build can't replay its record N` | The log is whole, but a later build has written to it, as a build from before `revert` or `undo` finds. Use that later build, and keep the log. |
 
 ## What's proved, and what's tested
 
@@ -169,6 +173,7 @@ Only tested:
 - That a restart from the files gives the last commit's frames. The tests simulate kills, power
   cuts and disk faults, and damage the log. They compare runs of adds, jogs, limits, reverts and
   undos with a plain model, in each answer and in `show`, `history`, `sessions` and `compare`.
+- That a damaged log gets the right advice. The tests cut it and flip its bits, and then follow that.
 - That a reader never sees a commit that the disk then refuses, or that a power cut takes back. The
   tests pause a commit, and a reader, at each file operation.
 - That a slow or suspended reader doesn't hold up a session.

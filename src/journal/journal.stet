@@ -38,6 +38,16 @@ fn failure_of(e: error.Error) -> Failure {
   if e.cause is :damaged { :damaged(e.operator_message()) } else { :disk(e.operator_message()) }
 }
 
+// The log also calls it damage if a replay refuses a whole record. That record may be a later
+// build's, as the log's own message says, and a backup would lose it.
+fn failure_to_replay(e: error.Error, was_refused: Bool) -> Failure {
+  if e.cause is :damaged and not was_refused {
+    :damaged("its log can't be read, so restore a backup")
+  } else {
+    failure_of(e)
+  }
+}
+
 fn replay(edit state: Ledger, record: [u8]) -> Bool {
   // A record is never skipped or altered, and it's only refused if no session could have written
   // it.
@@ -163,10 +173,13 @@ fn read_if_durable(folder: Path, _held: io.Lock) -> Ledger? fails Failure {
 fn read_files(folder: Path) -> (Ledger, Int) fails Failure {
   claim never uses files except [files.read]
 
-  var state = Ledger.new()
+  var state = Ledger.new(), was_refused = false
   marked = read_marker(folder)
-  wal.read(folder, log_name, record => replay(edit state, record)) catch e {
-    if e.cause is not :missing { fail failure_of(e) }
+  wal.read(folder, log_name, record => {
+    was_refused = not replay(edit state, record)
+    not was_refused
+  }) catch e {
+    if e.cause is not :missing { fail failure_to_replay(e, was_refused) }
     if marked == 0 { fail Failure.no_journal }
   }
 
@@ -193,8 +206,12 @@ fn open(folder: Path, _held: WriteLock, edit state: Ledger) -> wal.BlockingLog f
   claim before mark(_, _) { last wal.BlockingLog.is_ok returned true }
 
   marked = read_marker(folder)
-  log = wal.open_blocking(folder, log_name, record => replay(edit state, record)) catch e {
-    fail if e.cause is :busy { Failure.session_open } else { failure_of(e) }
+  var was_refused = false
+  log = wal.open_blocking(folder, log_name, record => {
+    was_refused = not replay(edit state, record)
+    not was_refused
+  }) catch e {
+    fail if e.cause is :busy { Failure.session_open } else { failure_to_replay(e, was_refused) }
   }
 
   check_marker(state, marked)
