@@ -1074,6 +1074,22 @@ test "a journal from a later build isn't told to restore a backup" with scenario
   })
 }
 
+// Removes the one of the log's files that isn't in use.
+fn remove_spare() {
+  (name, contents) = log_files().min_by(file => file.1.size) else panic("there are two")
+  expect contents.size == 64
+  remove_file(name)
+}
+
+test "no commit is gone with the log's spare file" with scenarios {
+  with_cell(() => {
+    expect calibrate("commit\n").exit_code == 0
+    expect calibrate("{two_jogs}commit\n").exit_code == 0
+    remove_spare()
+    expect run_command("cell show") == CommandResult { stdout: jogged_offsets }
+  })
+}
+
 test "history has the corrections of committed and discarded sessions" with scenarios {
   with_cell(() => {
     expect calibrate("jog vise x=1\ncancel").exit_code == 1
