@@ -1090,6 +1090,85 @@ test "no commit is gone with the log's spare file" with scenarios {
   })
 }
 
+const cell_files = ["cell/journal.0", "cell/journal.1", "cell/last-commit"]
+
+fn cell_contents() -> List<List<u8>?> { cell_files.map(name => read_file_bytes(name)).list() }
+
+test "whichever files are missing, a reader answers just if the log is there" with scenarios {
+  with_cell(() => {
+    if each(false, true) { switch_log_files() }
+    expect calibrate("{two_jogs}commit\n").exit_code == 0
+    if each(false, true) { _ = session_under_way() }
+    reader = "cell {each(every_reader[..] + ["sessions"])}"
+    usual = run_command(reader)
+    log_name = log_file().0
+    for name in cell_files {
+      if each(false, true) { remove_file(name) }
+    }
+
+    before = cell_contents()
+    result = run_command(reader)
+    if read_file_bytes(log_name) is none {
+      expect (result.exit_code, result.stdout) == (3, "")
+      expect cell_contents() == before
+    } else {
+      expect result == usual
+    }
+  })
+}
+
+test "without the spare file, damage is reported as it is with it" (
+  from_end: u16,
+  flipped_bits: u8?,
+) with scenarios {
+  with_cell(() => {
+    if each(false, true) { switch_log_files() }
+    expect calibrate("{two_jogs}commit\n").exit_code == 0
+    spare = (log_files().min_by(file => file.1.size) else panic("there are two")).0
+    damage_log(from_end, flipped_bits)
+    usual = run_command("cell show")
+    remove_file(spare)
+    result = run_command("cell show")
+    expect (result.exit_code, result.stdout) == (usual.exit_code, usual.stdout)
+
+    // What's left of a log that's no longer than the spare holds no commit.
+    if log_file().1.size > 64 { expect result.stderr.ends_with(usual.stderr) }
+  })
+}
+
+test "a reader that can't put the spare file back says why" with scenarios {
+  with_cell(() => {
+    remove_spare()
+    if each(false, true) { remove_file("cell/last-commit") }
+    main_host().run_function(() => file_details.chmod("cell", 0o500))
+    result = run_command("cell show")
+    expect (result.exit_code, result.stdout) == (3, "")
+    expect result.stderr.contains("can't be used") and result.stderr.contains("denied")
+  })
+}
+
+test "whatever fails as a reader puts the spare file back, no commit is lost or called gone"
+    with scenarios {
+  with_cell(() => {
+    remove_spare()
+    result = simulate(() => run_command("cell show"))
+    expect not result.stderr.contains("damaged") and not result.stderr.contains("no journal")
+    if result.exit_code == 0 { expect result.stdout == first_offsets }
+    expect shown_after_fault() == first_offsets
+  })
+}
+
+test "a reader that puts the spare file back takes turns with other commands" with scenarios {
+  with_cell(() => {
+    remove_spare()
+    session = "cell session bob"
+    (first, second) =
+      each(("cell show", "cell show"), ("cell show", session), (session, "cell show"))
+    lines = "jog vise x=3\ncommit\n"
+    check_concurrent(first, second, reads: ["cell show"], first_input: lines, second_input: lines)
+  })
+}
+
 test "history has the corrections of committed and discarded sessions" with scenarios {
   with_cell(() => {
     expect calibrate("jog vise x=1\ncancel").exit_code == 1
