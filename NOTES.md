@@ -30,6 +30,7 @@ None.
 16. Once a session commits, `show`, `compare` and a later revert of it give what they would have given
     without its undone lines.
 17. `sessions` never counts an undone line, whatever became of its session.
+18. I'm never told that a commit is gone while the log holds it.
 
 ## Other rules that a user would notice
 - Sessions add frames. Each frame has its own limits, which are journaled like any correction.
@@ -39,11 +40,15 @@ None.
   offsets. `history` and `sessions` call that session "unfinished", as they do one that a crash cut
   off, and may list an edit of it that's still being written.
 - Readers don't hold up a session. The exception is a reader that finds a commit which `last-commit`
-  didn't name when it started. It reads the log again, and a session's next write waits for that.
+  didn't name when it started, or one of the log's files missing. It reads the log again, and a
+  session's next write waits for that.
 - Offsets that were shown as committed are never taken back by a power cut. So if the log ends in a
   commit that `last-commit` doesn't name yet, a reader first recovers the log and updates that file.
   That takes the right to write, and may take room for a copy of the log. Without them it exits with 3,
   even on a full disk.
+- If one of the log's files is missing and the other has more than 64 bytes, a reader recovers the log
+  too. With 64 or fewer there's no log, and it creates nothing. A command that finds such a log
+  unreadable may leave an empty file in the missing one's place.
 - A recovery moves a half-written end of the log to `journal.torn`, and says so on standard error.
 - If `last-commit` can't be updated, the command warns and goes on. Until it's updated, the loss of
   a later commit than the one that it names isn't noticed.

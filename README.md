@@ -88,6 +88,9 @@ each command replays all of it. A million corrections take 70 MB on disk, and ab
 costs about as much as a jog for each frame that it changes, in about twice the memory at most. Back
 up the whole folder, while no session is open.
 
+The log moves between its two files now and then, and the one that's not in use has 64 bytes. If that
+one is missing, nothing is lost. Any command puts it back, or exits with 3 and says why it can't.
+
 `last-commit` names the last committed session, so that a log which has lost its end is noticed.
 Every command refuses a damaged journal with exit code 3, and says what's wrong:
 
@@ -173,7 +176,8 @@ Only tested:
 - That a restart from the files gives the last commit's frames. The tests simulate kills, power
   cuts and disk faults, and damage the log. They compare runs of adds, jogs, limits, reverts and
   undos with a plain model, in each answer and in `show`, `history`, `sessions` and `compare`.
-- That a damaged log gets the right advice. The tests cut it and flip its bits, and then follow that.
+- That a damaged log gets the right advice, and that no commit is called gone while the log holds it.
+  The tests cut the log and flip its bits, and follow the advice. They also remove any of the files.
 - That a reader never sees a commit that the disk then refuses, or that a power cut takes back. The
   tests pause a commit, and a reader, at each file operation.
 - That a slow or suspended reader doesn't hold up a session.

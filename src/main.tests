@@ -1097,7 +1097,7 @@ fn cell_contents() -> List<List<u8>?> { cell_files.map(name => read_file_bytes(n
 test "whichever files are missing, a reader answers just if the log is there" with scenarios {
   with_cell(() => {
     if each(false, true) { switch_log_files() }
-    expect calibrate("{two_jogs}commit\n").exit_code == 0
+    expect calibrate("commit\n").exit_code == 0
     if each(false, true) { _ = session_under_way() }
     reader = "cell {each(every_reader[..] + ["sessions"])}"
     usual = run_command(reader)

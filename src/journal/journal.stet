@@ -11,6 +11,10 @@ import server/wal
 
 const log_name = "journal"
 
+// The log has two files, which take turns. The one that's not in use has this many bytes, which is
+// too few to hold a commit.
+const spare_size = 64
+
 // A log that has lost its end looks like one that a crash cut off, and would quietly give older
 // offsets. So this file has the number of a session that's known to be committed.
 const marker_name = "last-commit"
@@ -158,19 +162,20 @@ spec fn ends_in_new_commit(state: Ledger, marked: Int) -> Bool {
 // for as long as they kept coming. A marked commit is on disk for good, whatever follows it.
 fn read_if_marked(folder: Path) -> Ledger? {
   // A session may have changed the files meanwhile, so a failure only counts under the lock.
-  (state, marked) = read_files(folder) catch _ { return none }
+  (state, marked) = try (read_files(folder) catch _ { none })
   if state.last_commit() == marked { state } else { none }
 }
 
-// Returns none if the log ends in a commit that may not be on disk.
+// Returns none if the log has to be recovered, as when it ends in a commit that may not be on disk.
 fn read_if_durable(folder: Path, _held: io.Lock) -> Ledger? fails Failure {
-  (state, marked) = read_files(folder)
+  (state, marked) = try read_files(folder)
   if state.sessions[marked..].last()?.outcome is some(:committed(_)) { return none }
   state
 }
 
-// Returns what the log holds and the number in the marker, and changes nothing.
-fn read_files(folder: Path) -> (Ledger, Int) fails Failure {
+// Returns what the log holds and the number in the marker, and changes nothing. Returns none if the
+// log lacks its spare file, since it can't be read until opening it has put that back.
+fn read_files(folder: Path) -> (Ledger, Int)? fails Failure {
   claim never uses files except [files.read]
 
   var state = Ledger.new(), was_refused = false
@@ -180,12 +185,20 @@ fn read_files(folder: Path) -> (Ledger, Int) fails Failure {
     not was_refused
   }) catch e {
     if e.cause is not :missing { fail failure_to_replay(e, was_refused) }
+    if may_hold_commit(folder) { return none }
     if marked == 0 { fail Failure.no_journal }
   }
 
   state.abandon()
   check_marker(state, marked)
   (state, marked)
+}
+
+fn may_hold_commit(folder: Path) -> Bool fails Failure {
+  [0, 1].any(number => {
+    found = io.stat("{folder}/{log_name}.{number}") catch e { fail Failure.disk("{e}") }
+    found is some(file) and file.size > spare_size
+  })
 }
 
 // A session that's killed as it commits may leave that record written, but not yet on disk. Nobody
