@@ -2,7 +2,7 @@
 import file_details
 import io
 import sim
-import system { FakeDisk, FakeEnv, FakeStdout }
+import system { FakeDisk, FakeEnv, FakeStdin, FakeStdout }
 import time
 import unix { FakeStderr, FakeTerminal }
 import model/frames { Limits, Offset }
@@ -222,6 +222,91 @@ test "a session is discarded if what follows its commit can't be read"
   state = journal.read("cell")
   expect state.frames.is_empty() and state.sessions[0].steps.size == 2
   expect state.sessions[0].outcome is :canceled(_)
+}
+
+// What may become of a session's input file.
+type Meddling =
+  | overwrite(TypedLines)
+  | cut(at: u16)
+  | append(Typed)
+  | flip_keeping_time(at: u16)  // Neither the size nor the time shows this one.
+  | replace_by_rename
+
+fn backdate_input() fails io.Error {
+  long_ago = system.FileTime.from_seconds(0)
+  file_details.set_times("lines", long_ago, long_ago)
+}
+
+fn meddle(meddling: Meddling) fails io.Error {
+  file = io.open_to_write("lines")
+  match meddling {
+    :overwrite(lines) => file.write_at(0, "# new\n{plain_input.text_of(lines)}")
+    :cut(at) => file.resize(Int(at) % file.size())
+    :append(typed) => file.add(plain_input.text_of([typed]))
+    :flip_keeping_time(drawn) => {
+      at = Int(drawn) % file.size()
+      file.write_at(at, [io.read("lines")[at] ^ 1])
+      backdate_input()
+    }
+    :replace_by_rename => io.save("lines", "cancel\n")
+  }
+}
+
+// Standard output that meddles with the input file, once it has let this many answers pass.
+type Meddler { meddling: Meddling, answers_left: Int }
+
+Meddler is Stdout {
+  fn write(edit self, _data: [u8]) { panic("a session's output isn't buffered") }
+  fn flush(edit self) -> Stdout.flush { :done }
+
+  fn write_unbuffered(edit self, data: [u8], _more_ms: Int) -> Stdout.write_unbuffered {
+    if data.ends_with("is committed\n") { return :done }
+    if @answers_left == 0 {
+      meddle(@meddling) catch _ { panic("the disk works") }
+    }
+
+    @answers_left -= 1
+    :done
+  }
+}
+
+// Gives the next session this file for its input, as `< lines` does.
+fn redirect_input(contents: [u8]) {
+  io.save("lines", contents)
+  backdate_input()
+  Stdin.stat_file.answer_next(:ok(io.open("lines").stat()))
+  Stdin.open_file.answer_next(:ok(io.open("lines").into_handle()))
+}
+
+test "whenever and however its input file changes, a session is discarded, but for a rename" (
+  meddling: Meddling,
+  answers: SessionsBack,
+  before: TypedLines,
+  after: TypedLines,
+)
+    with Stdin = FakeStdin.new([]),
+      Env = FakeEnv { arguments: ["cell", "session", "ann"] },
+      Fs, Disk, FileInfo, FileControl = FakeDisk.new(),
+      Stdout = Meddler { meddling, answers_left: answers },
+      Stderr = FakeStderr {},
+      Terminal = FakeTerminal { attached: false } {
+  add_to_journal("vise")
+
+  // The long comment keeps the rest of the file from being read at once.
+  rest = after + [Typed.commit_anyway]
+  redirect_input("{plain_input.text_of(before)}#{" ".repeat(5000)}\n{plain_input.text_of(rest)}")
+  exit_code = main()
+
+  is_reported = Stderr.bytes.ends_with("offsets: the input changed during the session\n")
+  state = journal.read("cell")
+  if Stdout.answers_left < 0 and meddling is not :replace_by_rename {
+    expect (exit_code, is_reported, state.last_commit()) == (3, true, 1)
+  } else {
+    expected = plain_input.expected_of(before + [Typed.comment] + rest, is_piped: true)
+    applied = if expected.commits { expected.jogs - expected.undone_jogs } else { 0 }
+    expect (exit_code == 0, is_reported) == (expected.commits, false)
+    expect "{state.frames["vise"].offset.x}" == "1.{applied.zero_pad(3)}"
+  }
 }
 
 fn rejected_line(printed: Str) -> Int? {
