@@ -59,6 +59,8 @@ None.
 - One run is one session. Lines after its `cancel`, or after a commit at a terminal, aren't read.
 - A piped session stays open after its commit until the input ends, and keeps other sessions out.
   The first request that follows the commit discards it at once, and `history` calls it canceled.
+- A session whose input file has changed exits with 3, even if it ends in a `cancel` or has no commit.
+  It may answer more lines before it notices, and `history` has those under a canceled session.
 - A plain `commit` that's refused after a rejection is only a rejected line, so others may follow it.
 - Blank lines and lines that start with `#` are skipped, unless a carriage return is inside them.
 - A line with a carriage return inside it is told so, whatever else is wrong with it. After a piped

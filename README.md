@@ -49,6 +49,18 @@ effect when the input ends, so **a program that drives a session has to close it
 lines and comments may follow it. Any other line, even `cancel`, is rejected, and the session is
 discarded with exit code 1. If the rest can't be read, it's discarded with 3.
 
+If the input is a file, and it's overwritten, cut short or added to before the commit, the session is
+discarded with exit code 3, and says `the input changed during the session`. A file that's renamed,
+removed or replaced by a rename is still applied whole, as it was. What's noticed has these limits:
+- A change shows in the file's size, its time of modification or its lines. So a `touch` counts too.
+- The file is last checked once all of it has been read, just before the commit is written. A change
+  after that isn't noticed, and the file is applied as it was. Nor is one before the program starts.
+- The lines are compared from when the session opens. A change that keeps the size and the time is
+  missed if it's over by then, or is put back before any of it is read. One whole file is applied.
+- If some of the file was read before the session, or it's open for writing too, only its size and time
+  are checked, and only where `/dev/stdin` leads to it. A change that keeps both can then commit a mix.
+- A file behind a pipe, as with `cat file |`, isn't checked.
+
 A revert puts back each value, and each axis's pair of limits, that differs between just before
 session N and its commit. Everything else stays, including later corrections to other axes and the
 frames that N added. It's rejected whole if N isn't committed, if there's nothing to revert in N or
@@ -76,7 +88,7 @@ decimal places. In `compare`, a date means the end of that day in UTC. A time su
 | 0 | Done. For a session, it's committed, even if the line that says so couldn't be printed. |
 | 1 | The session was discarded, or there's no such frame or session. |
 | 2 | The command line is wrong. |
-| 3 | Nothing was committed: another session is open, the journal is missing or damaged, or a read or write failed. |
+| 3 | Nothing was committed: another session is open, the journal is missing or damaged, the input changed, or a read or write failed. |
 | 4 | The disk failed during the commit. Look at `history` before you repeat the session. |
 | Other | It was killed or it crashed, or `--help` couldn't be printed. Treat a session as for 4. |
 
@@ -160,8 +172,8 @@ Proved of the commands:
 - Once a line has been rejected, a session doesn't commit without a line that reads as
   `commit anyway`.
 - A piped session only commits after its input has ended, and never if it has read a `cancel`.
-  That it reads its input faithfully isn't proved, and REVIEWS.md has a bug there: a file that changes
-  during the session can be committed without its new lines, or as a mix of old and new.
+- A session only commits if its input was checked for changes after its last line was read. That the
+  check notices a change is only tested, on the built program too.
 - A line with a carriage return inside it is never skipped as a comment, or taken for a request.
 - Before a commit, each line that was read has been parsed, and each edit, revert or undo tried.
 - A piped session that has left out a line only commits if it has since written to standard error,

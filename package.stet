@@ -7,4 +7,5 @@ folder src/technician trusted
 // All that this program may access.
 limits src/main.stet
   may edit $1
+  may read /dev/stdin
   only src/journal/ may use files except files.read

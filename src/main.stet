@@ -5,6 +5,7 @@ import journal/journal
 import model/ledger { Ledger }
 import server/wal
 import technician/console
+import technician/input
 import technician/points { Point }
 import technician/reports
 
@@ -84,6 +85,7 @@ fn main() -> u8 {
       journal.Failure(failure) =>
         report_error(if failure is :commit_unknown(_) { 4 } else { 3 }, "{failure}")
       console.LostReport(_) => report_error(3, "a rejected line couldn't be reported")
+      input.Changed(_) => report_error(3, "the input changed during the session")
       io.Error(reason) => report_error(3, "{reason}")
     }
   }

@@ -297,7 +297,8 @@ test "whenever and however its input file changes, a session is discarded, but f
   redirect_input("{plain_input.text_of(before)}#{" ".repeat(5000)}\n{plain_input.text_of(rest)}")
   exit_code = main()
 
-  is_reported = Stderr.bytes.ends_with("offsets: the input changed during the session\n")
+  is_reported =
+    Log.line.calls.any(call => "{call.args.s}" == "offsets: the input changed during the session")
   state = journal.read("cell")
   if Stdout.answers_left < 0 and meddling is not :replace_by_rename {
     expect (exit_code, is_reported, state.last_commit()) == (3, true, 1)
@@ -307,6 +308,19 @@ test "whenever and however its input file changes, a session is discarded, but f
     expect (exit_code == 0, is_reported) == (expected.commits, false)
     expect "{state.frames["vise"].offset.x}" == "1.{applied.zero_pad(3)}"
   }
+}
+
+test "an input file that stays as it is never looks changed, whatever its bytes" (pieces: List<u8>)
+    with Stdin = FakeStdin.new([]),
+      Env = FakeEnv { arguments: ["cell", "session", "ann"] },
+      Fs, Disk, FileInfo, FileControl = FakeDisk.new(),
+      Stdout, Console = FakeStdout.new(),
+      Stderr = FakeStderr {},
+      Terminal = FakeTerminal { attached: false } {
+  awkward: List<Text> = ["\n", "\r", "\u{feff}", "#", "\0", " ".repeat(4095)]
+  redirect_input(pieces.map(at => awkward[Int(at) % awkward.size]).join(""))
+  expect main() == 1
+  expect Stderr.bytes.ends_with("the input ended without a commit\n")
 }
 
 fn rejected_line(printed: Str) -> Int? {

@@ -5,6 +5,7 @@ import io
 import journal/journal { Calibration }
 import model/frames { Breach, Offset }
 import model/ledger { Edit, Ledger, NothingToUndo, Obstacle, Refusal, Restored, Revert }
+import ./input { Input }
 import ./reports
 import ./requests { Mistake }
 
@@ -15,7 +16,7 @@ pub data LostReport {}
 
 // Returns whether the session was committed.
 pub fn calibrate(folder: Path, technician: Str) -> Bool
-    fails journal.Failure | io.Error | LostReport {
+    fails journal.Failure | io.Error | LostReport | input.Changed {
   // Once it's committed, nothing can make it look as if it wasn't, or a script would repeat it.
   claim (succeeds and result) == (Calibration.commit returned _)
 
@@ -32,6 +33,12 @@ pub fn calibrate(folder: Path, technician: Str) -> Bool
   // Unless it's typed at a terminal, all of the input is read before a commit.
   claim before Calibration.commit(_) {
     Terminal.is_terminal(:input) returned true or last io.Reader.read_line returned none
+  }
+
+  // Once its last line has been read, the input is found to be unchanged.
+  claim before Calibration.commit(_) {
+    Input.check_unchanged returned _
+      and after io.Reader.read_line(_, _) returned _ { Input.check_unchanged returned _ }
   }
 
   // No line that was read is passed over, nor is a cancel, an edit, a revert or an undo in it.
@@ -71,9 +78,11 @@ pub fn calibrate(folder: Path, technician: Str) -> Bool
   // A print that's lost would change the exit code to 101.
   claim never uses Console except [io.write_stdout]
 
+  // The input is only taken over once the session has begun, so that a refused one can be repeated.
+  at_start = input.stat()
   var session = journal.begin(folder, technician)
   number = session.number
-  decision = take_requests(edit session) catch failure {
+  decision = take_input(edit session, at_start) catch failure {
     discard(take session, "reading, journaling or answering a line failed")
     fail failure
   }
@@ -109,13 +118,21 @@ fn discard(take session: Calibration, reason: Str) {
   session.cancel() catch failure { io.print_error("the cancel wasn't journaled: {failure}") }
 }
 
-fn take_requests(edit session: Calibration) -> Decision
-    fails journal.Failure | io.Error | LostReport {
+fn take_input(edit session: Calibration, at_start: io.Stat?) -> Decision
+    fails journal.Failure | io.Error | LostReport | input.Changed {
+  var lines = Input.open(at_start)
+  decision = take_requests(edit session, edit lines)
+  lines.check_unchanged()
+  decision
+}
+
+fn take_requests(edit session: Calibration, edit lines: Input) -> Decision
+    fails journal.Failure | io.Error | LostReport | input.Changed {
   say("session {session.number} is open: add, jog or limit frames, then commit or cancel")
   is_piped = not Terminal.is_terminal(:input)
-  var input = io.stdin(), line_number = 0, has_rejection = false, has_lost_report = false
+  var line_number = 0, has_rejection = false, has_lost_report = false
   var standing = List<Int>()  // the lines of the edits and reverts that haven't been undone
-  while input.read_line() is some(line) {
+  while lines.read_line() is some(line) {
     invariant has_rejection or not was_any_rejected()
     invariant requests.parse never returned some(:cancel)
     invariant after requests.parse(_) returned some(:change(wanted)) {
@@ -150,7 +167,7 @@ fn take_requests(edit session: Calibration) -> Decision
 
     if is_piped and decision is some(:commit) {
       if has_lost_report { fail LostReport {} }
-      return commit_if_last(edit input, line_number)
+      return commit_if_last(edit lines, line_number)
     }
 
     if decision is some(made) { return made }
@@ -160,9 +177,9 @@ fn take_requests(edit session: Calibration) -> Decision
 }
 
 // Reads what follows a piped commit. Whoever sent more would take it that all of it was applied.
-fn commit_if_last(edit input: io.Reader, commit_line: Int) -> Decision fails io.Error {
+fn commit_if_last(edit lines: Input, commit_line: Int) -> Decision fails io.Error | input.Changed {
   var line_number = commit_line
-  while input.read_line() is some(line) {
+  while lines.read_line() is some(line) {
     line_number += 1
     is_skipped = (requests.parse(line) is none) catch _ { false }
     if is_skipped { continue }
