@@ -32,18 +32,16 @@ pub fn calibrate(folder: Path, technician: Str) -> Bool
 
   // Unless it's typed at a terminal, all of the input is read before a commit.
   claim before Calibration.commit(_) {
-    Terminal.is_terminal(:input) returned true or last io.Reader.read_line returned none
+    Terminal.is_terminal(:input) returned true or last Input.read_line returned none
   }
 
   // Once its last line has been read, the input is found to be unchanged.
-  claim before Calibration.commit(_) {
-    Input.check_unchanged returned _
-      and after io.Reader.read_line(_, _) returned _ { Input.check_unchanged returned _ }
-  }
+  claim before Calibration.commit(_) { Input.check_unchanged returned _ }
+  claim before Input.read_line(_) { Input.check_unchanged never called }
 
   // No line that was read is passed over, nor is a cancel, an edit, a revert or an undo in it.
   claim before Calibration.commit(_) {
-    after io.Reader.read_line(_, _) returned some(line) { requests.parse(line) called }
+    after Input.read_line(_) returned some(line) { requests.parse(line) called }
   }
 
   claim before Calibration.commit(_) {
@@ -74,6 +72,9 @@ pub fn calibrate(folder: Path, technician: Str) -> Bool
   claim before Calibration.commit(_) {
     Terminal.is_terminal(:input) returned true or report_rejection never failed
   }
+
+  // The claims above see every line that's read.
+  claim never uses io.Reader.read_line except [Input.read_line]
 
   // A print that's lost would change the exit code to 101.
   claim never uses Console except [io.write_stdout]

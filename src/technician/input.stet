@@ -29,6 +29,10 @@ internal fn Input.open(at_start: io.Stat?) -> Input fails io.Error | Changed {
 }
 
 internal fn Input.read_line(edit self) -> List<u8>? fails io.Error | Changed {
+  // It passes on each line that it reads, and the end.
+  claim io.Reader.read_line.calls.size == 1
+  claim if succeeds { last io.Reader.read_line returned found and found == result }
+
   found = @reader.read_line() catch e {
     if e.reason is :busy and @source is not none { fail Changed {} }
     fail e
