@@ -56,7 +56,7 @@ removed or replaced by a rename is still applied whole, as it was. What's notice
 - The file is last checked once all of it has been read, just before the commit is written. A change
   after that isn't noticed, and the file is applied as it was. Nor is one before the program starts.
 - The lines are compared from when the session opens. A change that keeps the size and the time is
-  missed if it's over by then, or is put back before any of it is read. One whole file is applied.
+  missed if it came before that, or is put back before the session reads it. No mix comes of that.
 - If some of the file was read before the session, or it's open for writing too, only its size and time
   are checked, and only where `/dev/stdin` leads to it. A change that keeps both can then commit a mix.
 - A file behind a pipe, as with `cat file |`, isn't checked.

@@ -144,6 +144,7 @@ fn take_requests(edit session: Calibration, edit lines: Input) -> Decision
       Calibration.revert(_, wanted) called
     }
 
+    // Each undo has been tried too.
     invariant after requests.parse(_) returned some(:undo) { Calibration.undo called }
     invariant has_lost_report or report_rejection never failed
     invariant has_lost_report or after requests.parse(_) failed _ { Stderr.write returned :done }
