@@ -39,9 +39,10 @@ None.
 - `show`, `history`, `sessions` and `compare` work while a session is open, and see only committed
   offsets. `history` and `sessions` call that session "unfinished", as they do one that a crash cut
   off, and may list an edit of it that's still being written.
-- Readers don't hold up a session. The exception is a reader that finds a commit which `last-commit`
-  didn't name when it started, or one of the log's files missing. It reads the log again, and a
-  session's next write waits for that.
+- Readers don't hold up a session, unless one has to read the log again under the lock. The session's
+  next write then waits for it, for as long as it's suspended. A reader does that if it finds a commit
+  which `last-commit` didn't name when it started, or one of the log's files missing. After a killed
+  session it can also do so with no new commit, if it overlaps the start of the next session.
 - Offsets that were shown as committed are never taken back by a power cut. So if the log ends in a
   commit that `last-commit` doesn't name yet, a reader first recovers the log and updates that file.
   That takes the right to write, and may take room for a copy of the log. Without them it exits with 3,

@@ -192,7 +192,8 @@ Only tested:
   The tests cut the log and flip its bits, and follow the advice. They also remove any of the files.
 - That a reader never sees a commit that the disk then refuses, or that a power cut takes back. The
   tests pause a commit, and a reader, at each file operation.
-- That a slow or suspended reader doesn't hold up a session.
+- That a slow or suspended reader doesn't hold up a session, unless it has had to take the lock. After
+  a killed session, one that overlaps the next session's start can take it, with no new commit.
 - That only one session is open at a time, which rests on a file lock.
 - That only blank lines and comments may follow a piped commit, and that one at a terminal doesn't
   wait. The tests compare drawn inputs with a plain model.
