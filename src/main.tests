@@ -5,72 +5,19 @@ import sim
 import system { FakeDisk, FakeEnv, FakeStdin, FakeStdout }
 import time
 import unix { FakeStderr, FakeTerminal }
-import model/frames { Limits, Offset }
-import model/ledger { Edit }
 import server/scenarios {
-  CommandResult, HostProcess, becomes_true, main_host, check_all_or_nothing, check_concurrent,
-  move_clock, power_loss, run_command, set_disk_fault, start_command, read_file_bytes, remove_file,
+  CommandResult, HostProcess, becomes_true, check_all_or_nothing, check_concurrent, main_host,
+  move_clock, power_loss, read_file_bytes, remove_file, run_command, set_disk_fault, start_command,
   write_file,
 }
 import ./plain_cell { Cell, Committed, Line, Nudge, Part, Span, Undoable }
 import ./plain_input { Expected, Typed }
-
-const opened = "is open: add, jog or limit frames, then commit or cancel\n"
-
-const first_session = """
-  add vise x=500:495..505 rz=90:88..92
-  add gripper z=120:119..121
-  commit
-  """
-
-const first_offsets = """
-  frame          x      y        z     rx     ry      rz
-  gripper    0.000  0.000  120.000  0.000  0.000   0.000
-  vise     500.000  0.000    0.000  0.000  0.000  90.000
-
-  """
-
-const two_jogs = "jog vise x=0.25 rz=-1\njog gripper z=-0.5\n"
-
-const jogged_offsets = """
-  frame          x      y        z     rx     ry      rz
-  gripper    0.000  0.000  119.500  0.000  0.000   0.000
-  vise     500.250  0.000    0.000  0.000  0.000  89.000
-
-  """
-
-fn with_empty_disk(scene: fn()) { scenarios.run(main, autostart: false, scene) }
-
-// Runs a scene in which the first session has been committed.
-fn with_cell(scene: fn()) {
-  with_empty_disk(() => {
-    expect calibrate(first_session).exit_code == 0
-    scene()
-  })
+import ./tests/helpers {
+  add_to_journal, calibrate, check_session, finish_with, first_offsets, first_session,
+  jogged_offsets, opened, output_of, session_under_way, two_jogs, with_cell, words_of,
 }
 
-fn calibrate(lines: Str) -> CommandResult { run_command("cell session ann", input: lines) }
-
-// Returns what a command prints, which has to succeed with nothing to warn of.
-fn output_of(command: Str) -> Text {
-  result = run_command("cell {command}")
-  expect (result.exit_code, result.stderr) == (0, "")
-  result.stdout
-}
-
-// Starts a session, and leaves it open after two corrections.
-fn session_under_way() -> HostProcess {
-  process = start_command("cell session bob")
-  process.type_text(two_jogs)
-  expect becomes_true(1s, () => process.stdout().contains("z=119.500"))
-  process
-}
-
-// Types a session's last lines, and closes its input.
-fn finish_with(process: HostProcess, lines: Str) {
-  process.type_text(lines)
-  process.close_input()
-}
+pub fn with_empty_disk(scene: fn()) { scenarios.run(main, autostart: false, scene) }
 
 test "a session prints each new offset, and commits them together" with scenarios {
   with_cell(() => {
@@ -385,14 +332,6 @@ test "an undo passes over a rejected line, and doesn't make up for it" with scen
 test "no run of lines makes a session forget a rejection" (between: TypedLines) with scenarios {
   input = [Typed.too_far].list() + between + [Typed.commit]
   with_cell(() => check_input(input, is_piped: each(true, false)))
-}
-
-// Checks a session's exit code, its output after the first line, and a part of its errors.
-fn check_session(number: Int, technician: Str, input: Str, expected: CommandResult) {
-  result = run_command("cell session {technician}", input: input)
-  expect result.exit_code == expected.exit_code
-  expect result.stdout == "session {number} {opened}{expected.stdout}"
-  expect result.stderr.contains(expected.stderr)
 }
 
 fn answer_for(name: Str, x: Str, z: Str) -> Text {
@@ -730,18 +669,6 @@ test "a name that only looks like a frame's can't be added" with scenarios {
     expect output_of("show") == jogged_offsets
     expect run_command("cell history {name}").exit_code == 1
   })
-}
-
-// Journals a session that adds a frame, under a name that the command may no longer accept.
-fn add_to_journal(name: Str) {
-  var session = journal.begin("cell", "ann")
-  limits = Limits { high: Offset { x: 2 } }
-  _ = session.record(Edit { frame: name, change: :add(Offset { x: 1 }, limits) }) catch e {
-    session.cancel()
-    fail e
-  }
-
-  session.commit()
 }
 
 test "a frame that the journal has under a name outside ASCII is still of use" with scenarios {
@@ -1359,13 +1286,6 @@ type Parts = List<Part> where it.size <= 3
 type Request = line(Line) | revert(back: SessionsBack, parts: Parts) | undo
 data Shift { lines: List<Request>, ending: Ending } where lines.size <= 8
 type Shifts = List<Shift> where it.size <= 6
-
-// Returns what a command prints, with one space between words, and without the times.
-fn words_of(command: Str) -> List<Text> {
-  output_of(command)
-    .lines()
-    .map(line => line.words().filter(word => time.parse(word) is none).join(" "))
-}
 
 // The lines that a shift adds to the frames' histories, and those of its own that aren't undone.
 data Accepted { listed: List<(Part, Text)> = [], standing: List<Undoable> = [] }
