@@ -13,7 +13,7 @@ import server/scenarios {
 import ./plain_cell { Cell, Committed, Line, Nudge, Part, Span, Undoable }
 import ./plain_input { Expected, Typed }
 import ./tests/helpers {
-  add_to_journal, calibrate, check_session, finish_with, first_offsets, first_session,
+  add_to_journal, answer_for, calibrate, check_session, finish_with, first_offsets, first_session,
   jogged_offsets, opened, output_of, session_under_way, two_jogs, with_cell, words_of,
 }
 
@@ -24,8 +24,8 @@ test "a session prints each new offset, and commits them together" with scenario
     expect output_of("show") == first_offsets
     expect calibrate("{two_jogs}commit\n") == CommandResult {
       stdout: "session 2 {opened}"
-        + "vise x=500.250 y=0.000 z=0.000 rx=0.000 ry=0.000 rz=89.000\n"
-        + "gripper x=0.000 y=0.000 z=119.500 rx=0.000 ry=0.000 rz=0.000\n"
+        + answer_for("vise", x: "500.250", rz: "89.000")
+        + answer_for("gripper", z: "119.500")
         + "session 2 is committed\n",
     }
 
@@ -82,7 +82,7 @@ test "a correction after a piped commit discards the session" with scenarios {
   with_cell(() => {
     expect calibrate("jog vise x=1\ncommit\njog gripper z=0.5\ncommit\n") == CommandResult {
       exit_code: 1,
-      stdout: "session 2 {opened}vise x=501.000 y=0.000 z=0.000 rx=0.000 ry=0.000 rz=90.000\n",
+      stdout: "session 2 {opened}" + answer_for("vise", x: "501.000", rz: "90.000"),
       stderr: "line 3 is rejected: nothing may follow the commit on line 2\n"
         + "session 2 is discarded: a line followed its commit\n",
     }
@@ -334,36 +334,32 @@ test "no run of lines makes a session forget a rejection" (between: TypedLines) 
   with_cell(() => check_input(input, is_piped: each(true, false)))
 }
 
-fn answer_for(name: Str, x: Str, z: Str) -> Text {
-  "{name} x={x} y=0.000 z={z} rx=0.000 ry=0.000 rz=0.000\n"
-}
-
 test "a run of piped sessions leaves only the whole ones" with scenarios {
   with_empty_disk(() => {
     setup = "add vise x=500:495..505\nadd tool z=100:99..101\ncommit\n\n# checked twice\n"
     check_session(1, "ann", setup, CommandResult {
-      stdout: answer_for("vise", "500.000", "0.000")
-        + answer_for("tool", "0.000", "100.000")
+      stdout: answer_for("vise", x: "500.000")
+        + answer_for("tool", z: "100.000")
         + "session 1 is committed\n",
     })
 
     check_session(2, "bob", "jog vise x=1\ncommit\njog tool z=0.5\ncommit\n", CommandResult {
       exit_code: 1,
-      stdout: answer_for("vise", "501.000", "0.000"),
+      stdout: answer_for("vise", x: "501.000"),
       stderr: "line 3 is rejected: nothing may follow the commit on line 2",
     })
 
     expect output_of("compare 1 2") == "no offset differs\n"
     check_session(3, "bob", "jog vise x=9\njog vise x=1\ncommit\n", CommandResult {
       exit_code: 1,
-      stdout: answer_for("vise", "501.000", "0.000"),
+      stdout: answer_for("vise", x: "501.000"),
       stderr: "anyway",
     })
 
     second_thoughts = "jog vise x=9\njog vise x=2\ncommit anyway\n# no, wait\ncancel\n"
     check_session(4, "bob", second_thoughts, CommandResult {
       exit_code: 1,
-      stdout: answer_for("vise", "502.000", "0.000"),
+      stdout: answer_for("vise", x: "502.000"),
       stderr: "line 5 is rejected: nothing may follow the commit on line 3",
     })
 
@@ -372,8 +368,8 @@ test "a run of piped sessions leaves only the whole ones" with scenarios {
 
     retyped = "add v\u{456}se x=1:0..2\ncommit\nadd jig_2.b x=1:0..2\njog tool z=0.5\ncommit anyway"
     check_session(6, "zo\u{eb}", retyped, CommandResult {
-      stdout: answer_for("jig_2.b", "1.000", "0.000")
-        + answer_for("tool", "0.000", "100.500")
+      stdout: answer_for("jig_2.b", x: "1.000")
+        + answer_for("tool", z: "100.500")
         + "session 6 is committed\n",
       stderr: "U+0456",
     })
@@ -388,35 +384,35 @@ test "a run of piped sessions leaves only the whole ones" with scenarios {
   })
 }
 
-fn tool_at(z: Str, rz: Str) -> Text { "tool x=0.000 y=0.000 z={z} rx=0.000 ry=0.000 rz={rz}\n" }
-
-fn vise_at(x: Str) -> Text { answer_for("vise", x, "0.000") }
-
 const inner_return = "a carriage return can't be inside a line"
 
 test "a carriage return doesn't hide a request in a comment" with scenarios {
   with_empty_disk(() => {
     setup = "add vise x=500:495..505\r\n# probe run\r \r\n\radd tool z=100:99..101\r\n"
     check_session(1, "ann", "{setup}commit\r\n# done\r", CommandResult {
-      stdout: vise_at("500.000") + tool_at("100.000", "0.000") + "session 1 is committed\n",
+      stdout: answer_for("vise", x: "500.000")
+        + answer_for("tool", z: "100.000")
+        + "session 1 is committed\n",
     })
 
     hidden_jog = "jog vise x=1\n# then the tool\rjog tool z=0.5\ncommit\n"
     check_session(2, "bob", hidden_jog, CommandResult {
       exit_code: 1,
-      stdout: vise_at("501.000"),
+      stdout: answer_for("vise", x: "501.000"),
       stderr: "line 2 is rejected: {inner_return}\n",
     })
 
     check_session(3, "bob", "jog vise x=1\ncommit\n# done\rcancel\r", CommandResult {
       exit_code: 1,
-      stdout: vise_at("501.000"),
+      stdout: answer_for("vise", x: "501.000"),
       stderr: "line 3 is rejected: nothing may follow the commit on line 2\n",
     })
 
     split_jog = "jog tool\rz=0.5\njog vise x=0.25\njog tool z=0.25\ncommit anyway\n"
     check_session(4, "cy", split_jog, CommandResult {
-      stdout: vise_at("500.250") + tool_at("100.250", "0.000") + "session 4 is committed\n",
+      stdout: answer_for("vise", x: "500.250")
+        + answer_for("tool", z: "100.250")
+        + "session 4 is committed\n",
       stderr: "line 1 is rejected: {inner_return}\n",
     })
   })
@@ -425,10 +421,10 @@ test "a carriage return doesn't hide a request in a comment" with scenarios {
 test "a bad session is taken back, and later corrections stay" with scenarios {
   with_empty_disk(() => {
     setup = "add vise x=500:495..505\nadd tool z=100:99..101 rz=0:-2..2\n"
-    added = vise_at("500.000") + tool_at("100.000", "0.000")
+    added = answer_for("vise", x: "500.000") + answer_for("tool", z: "100.000")
     check_session(1, "ann", "revert 1\n{setup}jog vise x=1\ncancel\n", CommandResult {
       exit_code: 1,
-      stdout: added + vise_at("501.000"),
+      stdout: added + answer_for("vise", x: "501.000"),
       stderr: "line 1 is rejected: session 1 isn't committed",
     })
 
@@ -448,19 +444,19 @@ test "a bad session is taken back, and later corrections stay" with scenarios {
       """
 
     check_session(3, "bob", bent_probe, CommandResult {
-      stdout: vise_at("501.000")
-        + tool_at("100.000", "0.000")
-        + tool_at("103.000", "0.250")
-        + tool_at("103.000", "0.000")
-        + "jig x=0.000 y=7.000 z=0.000 rx=0.000 ry=0.000 rz=0.000\n"
+      stdout: answer_for("vise", x: "501.000")
+        + answer_for("tool", z: "100.000")
+        + answer_for("tool", z: "103.000", rz: "0.250")
+        + answer_for("tool", z: "103.000")
+        + answer_for("jig", y: "7.000")
         + "session 3 is committed\n",
     })
 
     narrowed = "jog tool rz=1\nlimit vise x=500.5..505\nrevert 3\njog tool rz=0.5\ncommit anyway\n"
     check_session(4, "cy", narrowed, CommandResult {
-      stdout: tool_at("103.000", "1.000")
-        + vise_at("501.000")
-        + tool_at("103.000", "1.500")
+      stdout: answer_for("tool", z: "103.000", rz: "1.000")
+        + answer_for("vise", x: "501.000")
+        + answer_for("tool", z: "103.000", rz: "1.500")
         + "session 4 is committed\n",
       stderr: "line 3 is rejected: vise axis x would be 500.000, outside 500.500..505.000",
     })
@@ -470,10 +466,10 @@ test "a bad session is taken back, and later corrections stay" with scenarios {
       "dee",
       "revert 4 vise vise\nrevert 3\nrevert 3\ncommit anyway\n",
       CommandResult {
-        stdout: vise_at("501.000")
+        stdout: answer_for("vise", x: "501.000")
           + "jig stays, since session 3 added it\n"
-          + tool_at("100.000", "1.500")
-          + vise_at("500.000")
+          + answer_for("tool", z: "100.000", rz: "1.500")
+          + answer_for("vise", x: "500.000")
           + "session 5 is committed\n",
         stderr: "line 3 is rejected: tool axis z has changed since session 3",
       },
@@ -492,7 +488,9 @@ test "a bad session is taken back, and later corrections stay" with scenarios {
     expect words_of("history tool").has("revert 3 z=100.000:99.000..101.000")
     check_session(6, "ann", "revert 5\nrevert 3 tool jig\nrevert 3 tool\ncommit\n", CommandResult {
       exit_code: 1,
-      stdout: tool_at("103.000", "1.500") + vise_at("501.000") + tool_at("100.000", "1.500"),
+      stdout: answer_for("tool", z: "103.000", rz: "1.500")
+        + answer_for("vise", x: "501.000")
+        + answer_for("tool", z: "100.000", rz: "1.500"),
       stderr: "line 2 is rejected: session 3 has nothing to revert in jig",
     })
   })
@@ -515,12 +513,12 @@ test "slips are undone, and the sessions go on as if they'd never been typed" wi
       """
 
     check_session(1, "ann", misspelled, CommandResult {
-      stdout: vise_at("500.000")
-        + answer_for("tol", "0.000", "100.000")
+      stdout: answer_for("vise", x: "500.000")
+        + answer_for("tol", z: "100.000")
         + undone(2, "tol is no longer a frame\n")
-        + tool_at("10.000", "0.000")
+        + answer_for("tool", z: "10.000")
         + undone(4, "tool is no longer a frame\n")
-        + tool_at("100.000", "0.000")
+        + answer_for("tool", z: "100.000")
         + "session 1 is committed\n",
     })
 
@@ -536,19 +534,19 @@ test "slips are undone, and the sessions go on as if they'd never been typed" wi
       """
 
     check_session(2, "bob", widened, CommandResult {
-      stdout: vise_at("501.000")
-        + vise_at("501.000")
-        + vise_at("509.000")
-        + undone(3, vise_at("501.000"))
-        + undone(2, vise_at("501.000"))
-        + tool_at("100.500", "0.000")
+      stdout: answer_for("vise", x: "501.000")
+        + answer_for("vise", x: "501.000")
+        + answer_for("vise", x: "509.000")
+        + undone(3, answer_for("vise", x: "501.000"))
+        + undone(2, answer_for("vise", x: "501.000"))
+        + answer_for("tool", z: "100.500")
         + "session 2 is committed\n",
       stderr: "line 6 is rejected: vise axis x would be 509.000, outside 495.000..505.000",
     })
 
     check_session(3, "cy", "undo\njog vise x=-2\nundo\nundo\ncancel\n", CommandResult {
       exit_code: 1,
-      stdout: vise_at("499.000") + undone(2, vise_at("501.000")),
+      stdout: answer_for("vise", x: "499.000") + undone(2, answer_for("vise", x: "501.000")),
       stderr: "line 4 is rejected: there's nothing to undo",
     })
 
@@ -565,13 +563,13 @@ test "slips are undone, and the sessions go on as if they'd never been typed" wi
       """
 
     check_session(4, "dee", reverted, CommandResult {
-      stdout: tool_at("100.000", "0.000")
-        + vise_at("500.000")
-        + undone(1, tool_at("100.500", "0.000") + vise_at("501.000"))
-        + tool_at("100.000", "0.000")
-        + "jig x=0.000 y=5.000 z=0.000 rx=0.000 ry=0.000 rz=0.000\n"
-        + vise_at("503.000")
-        + undone(5, vise_at("501.000"))
+      stdout: answer_for("tool", z: "100.000")
+        + answer_for("vise", x: "500.000")
+        + undone(1, answer_for("tool", z: "100.500") + answer_for("vise", x: "501.000"))
+        + answer_for("tool", z: "100.000")
+        + answer_for("jig", y: "5.000")
+        + answer_for("vise", x: "503.000")
+        + undone(5, answer_for("vise", x: "501.000"))
         + undone(4, "jig is no longer a frame\n")
         + "session 4 is committed\n",
       stderr: "line 6 is rejected: expected undo",
@@ -596,11 +594,11 @@ test "slips are undone, and the sessions go on as if they'd never been typed" wi
 
     later = "jog vise x=3\nredo\nundo\nrevert 4\nrevert 2\ncommit anyway\n"
     check_session(5, "ann", later, CommandResult {
-      stdout: vise_at("504.000")
-        + undone(1, vise_at("501.000"))
-        + tool_at("100.500", "0.000")
-        + tool_at("100.000", "0.000")
-        + vise_at("500.000")
+      stdout: answer_for("vise", x: "504.000")
+        + undone(1, answer_for("vise", x: "501.000"))
+        + answer_for("tool", z: "100.500")
+        + answer_for("tool", z: "100.000")
+        + answer_for("vise", x: "500.000")
         + "session 5 is committed\n",
       stderr: "line 2 is rejected: expected add, jog, limit, revert, undo, commit or cancel",
     })
@@ -620,8 +618,8 @@ test "an undone revert says nothing of the frames that stayed" with scenarios {
     expect calibrate("add jig x=0:0..1\njog vise x=1\ncommit\n").exit_code == 0
     expect calibrate("revert 2\nundo\ncommit\n") == CommandResult {
       stdout: "session 3 {opened}jig stays, since session 2 added it\n"
-        + "vise x=500.000 y=0.000 z=0.000 rx=0.000 ry=0.000 rz=90.000\n"
-        + undone(1, "vise x=501.000 y=0.000 z=0.000 rx=0.000 ry=0.000 rz=90.000\n")
+        + answer_for("vise", x: "500.000", rz: "90.000")
+        + undone(1, answer_for("vise", x: "501.000", rz: "90.000"))
         + "session 3 is committed\n",
     }
   })

@@ -1,11 +1,17 @@
 import ./frames { Limits, Offset }
 
-const add_vise: Event = :change(Edit {
-  frame: "vise",
-  change: :add(Offset {}, Limits { low: Offset { x: -5 }, high: Offset { x: 5 } }),
-})
+fn edit_of(frame: Str, take change: Change) -> Event { :change(Edit { frame, change }) }
 
-fn jog_vise(x: Component) -> Event { :change(Edit { frame: "vise", change: :jog(Offset { x }) }) }
+fn add(name: Str) -> Event {
+  edit_of(
+    name,
+    :add(Offset {}, Limits { low: Offset { x: -5, y: -5 }, high: Offset { x: 5, y: 5 } }),
+  )
+}
+
+fn jog(name: Str, x: Component, y: Component = 0) -> Event { edit_of(name, :jog(Offset { x, y })) }
+
+fn revert(session: Size) -> Event { :revert(Revert { session, names: [] }) }
 
 fn after(events: [Event]) -> Ledger {
   var ledger = Ledger.new()
@@ -16,24 +22,24 @@ fn after(events: [Event]) -> Ledger {
 fn Ledger.vise_x(self) -> Component? { @frames.get("vise")?.offset.x }
 
 test "a session's edits are its own until it commits" {
-  open = after([:begin("ann"), add_vise, jog_vise(1), jog_vise(2)])
+  open = after([:begin("ann"), add("vise"), jog("vise", 1), jog("vise", 2)])
   expect open.working_frame("vise")?.offset == Offset { x: 3 }
   expect open.vise_x() is none
-  expect after([:begin("ann"), add_vise, jog_vise(1), jog_vise(2), :commit]).vise_x() == 3
+  expect after([:begin("ann"), add("vise"), jog("vise", 1), jog("vise", 2), :commit]).vise_x() == 3
 }
 
 test "canceled and interrupted sessions change nothing, but are remembered" {
   ledger = after([
     :begin("ann"),
-    add_vise,
+    add("vise"),
     :commit,
     :begin("bob"),
-    jog_vise(1),
+    jog("vise", 1),
     :cancel,
     :begin("cy"),
-    jog_vise(2),
+    jog("vise", 2),
     :begin("di"),
-    jog_vise(4),
+    jog("vise", 4),
     :commit,
   ])
 
@@ -45,21 +51,24 @@ test "canceled and interrupted sessions change nothing, but are remembered" {
 }
 
 test "limits apply to the sum of a session's corrections" {
-  expect after([:begin("ann"), add_vise, jog_vise(3), jog_vise(3)]) fails Refusal.out_of_limits(
-    Breach { axis: :x, .. }
-  )
+  expect after([
+    :begin("ann"),
+    add("vise"),
+    jog("vise", 3),
+    jog("vise", 3),
+  ]) fails Refusal.out_of_limits(Breach { axis: :x, .. })
 }
 
 test "entries that make no sense are refused" {
-  expect after([each(add_vise, revert(1), :undo, :commit, :cancel)]) fails Refusal.no_session
-  expect after([:begin("ann"), jog_vise(1)]) fails Refusal.unknown_frame
-  expect after([:begin("ann"), add_vise, add_vise]) fails Refusal.name_taken
+  expect after([each(add("vise"), revert(1), :undo, :commit, :cancel)]) fails Refusal.no_session
+  expect after([:begin("ann"), jog("vise", 1)]) fails Refusal.unknown_frame
+  expect after([:begin("ann"), add("vise"), add("vise")]) fails Refusal.name_taken
   expect after([
     :begin("ann"),
-    add_vise,
+    add("vise"),
     :cancel,
     :begin("bob"),
-    jog_vise(1),
+    jog("vise", 1),
   ]) fails Refusal.unknown_frame
 }
 
@@ -99,17 +108,6 @@ test "limits go back as a pair, without their value" {
     and breach == Breach { axis, value: 3, low: 0, high: 2 }
   expect widened.first_conflict(frame_with(axis, 1, -1, 5)) == axis
 }
-
-fn edit_of(frame: Str, take change: Change) -> Event { :change(Edit { frame, change }) }
-
-fn add(name: Str) -> Event {
-  edit_of(
-    name,
-    :add(Offset {}, Limits { low: Offset { x: -5, y: -5 }, high: Offset { x: 5, y: 5 } }),
-  )
-}
-
-fn jog(name: Str, x: Component, y: Component = 0) -> Event { edit_of(name, :jog(Offset { x, y })) }
 
 // Session 2 moves the vise and the tool, and adds the jig. These events follow in session 3.
 fn after_calibration(events: [Event]) -> Ledger {
@@ -171,8 +169,6 @@ test "only an axis's present setting can hold up a revert" {
   ledger = after_calibration([jog("vise", 1), :commit, :begin("di"), jog("vise", -1)])
   expect ledger.reverted(2, ["vise"]) == [("vise", Offset {})]
 }
-
-fn revert(session: Size) -> Event { :revert(Revert { session, names: [] }) }
 
 test "a revert only applies if its session commits" {
   expect after_calibration([revert(2)]).working_frame("vise")?.offset == Offset {}

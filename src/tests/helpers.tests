@@ -54,6 +54,19 @@ pub fn words_of(command: Str) -> List<Text> {
     .map(line => line.words().filter(word => time.parse(word) is none).join(" "))
 }
 
+// What a session answers when it has put a frame at this offset.
+pub fn answer_for(
+  frame: Str,
+  x: Str = "0.000",
+  y: Str = "0.000",
+  z: Str = "0.000",
+  rx: Str = "0.000",
+  ry: Str = "0.000",
+  rz: Str = "0.000",
+) -> Text {
+  "{frame} x={x} y={y} z={z} rx={rx} ry={ry} rz={rz}\n"
+}
+
 // Checks a session's exit code, its output after the first line, and a part of its errors.
 pub fn check_session(number: Int, technician: Str, input: Str, expected: CommandResult) {
   result = run_command("cell session {technician}", input: input)
