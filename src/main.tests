@@ -13,8 +13,9 @@ import server/scenarios {
 import ./plain_cell { Cell, Committed, Line, Nudge, Part, Span, Undoable }
 import ./plain_input { Expected, Typed }
 import ./tests/helpers {
-  add_to_journal, answer_for, calibrate, check_session, finish_with, first_offsets, first_session,
-  jogged_offsets, opened, output_of, session_under_way, two_jogs, with_cell, words_of,
+  add_to_journal, answer_for, calibrate, check_session, every_reader, finish_with, first_offsets,
+  first_session, jogged_offsets, opened, output_of, session_under_way, two_jogs, with_cell,
+  words_of,
 }
 
 pub fn with_empty_disk(scene: fn()) { scenarios.run(main, autostart: false, scene) }
@@ -960,13 +961,8 @@ test "a lost commit is reported until the marker is removed" with scenarios {
     for each_file in ["cell/journal.0", "cell/journal.1"] { write_file(each_file, "") }
     write_file(name, backup)
 
-    refusal = CommandResult {
-      exit_code: 3,
-      stderr: "offsets: the journal is damaged: session 2 was committed, but that record is gone\n",
-    }
-
-    expect run_command("cell show") == refusal
-    expect calibrate("commit\n") == refusal
+    expect run_command("cell show") == lost_commit_report(2)
+    expect calibrate("commit\n") == lost_commit_report(2)
     remove_file("cell/last-commit")
     expect output_of("show") == first_offsets
   })
@@ -976,7 +972,19 @@ fn damage_report(detail: Str) -> CommandResult {
   CommandResult { exit_code: 3, stderr: "offsets: the journal is damaged: {detail}\n" }
 }
 
-const every_command = ["show", "history vise", "sessions", "compare 0 1", "session cy"]
+fn lost_commit_report(session: Int) -> CommandResult {
+  damage_report("session {session} was committed, but that record is gone")
+}
+
+// Checks that every command is refused with this report, and leaves the log alone. But a session
+// may recover a log that it can replay, before it finds that the marked commit isn't there.
+fn check_refused(report: CommandResult, may_recover_log: Bool = false) {
+  before = log_files()
+  for command in every_reader[..] + ["session cy"] {
+    expect run_command("cell {command}", input: "commit\n") == report
+    expect may_recover_log or log_files() == before
+  }
+}
 
 test "a log that has a session's edits, but has lost its commit, is refused" with scenarios {
   with_cell(() => {
@@ -987,10 +995,7 @@ test "a log that has a session's edits, but has lost its commit, is refused" wit
     for (name, backup) in backups { write_file(name, backup) }
 
     // A session that's refused mustn't make the log look whole to the next command.
-    for command in every_command[..] + every_command {
-      expect run_command("cell {command}", input: "commit\n")
-        == damage_report("session 2 was committed, but that record is gone")
-    }
+    for _ in 0..2 { check_refused(lost_commit_report(2), may_recover_log: true) }
   })
 }
 
@@ -1001,10 +1006,7 @@ test "a marker has to name a session that's committed" with scenarios {
     expect calibrate("commit").exit_code == 0
     marked = each(2, 3, 5, Int.max_value())
     write_file("cell/last-commit", "{marked}\n")
-    for command in every_command {
-      expect run_command("cell {command}", input: "commit\n")
-        == damage_report("session {marked} was committed, but that record is gone")
-    }
+    check_refused(lost_commit_report(marked), may_recover_log: true)
   })
 }
 
@@ -1014,10 +1016,7 @@ test "a garbled marker isn't taken for no marker" with scenarios {
       "cell/last-commit",
       each("", "\n", "0\n", "-1\n", "1 1\n", "one\n", "\0\0", "99999999999999999999\n"),
     )
-    for command in every_command {
-      expect run_command("cell {command}", input: "commit\n")
-        == damage_report("last-commit doesn't hold a session's number")
-    }
+    check_refused(damage_report("last-commit doesn't hold a session's number"))
   })
 }
 
@@ -1029,16 +1028,7 @@ test "a deleted log isn't taken for a new cell" with scenarios {
   })
 }
 
-const unreadable = "its log can't be read, so restore a backup"
-
-// Checks that every command is refused for this reason, and leaves the log alone.
-fn check_refused(detail: Str) {
-  before = log_files()
-  for command in every_command {
-    expect run_command("cell {command}", input: "commit\n") == damage_report(detail)
-    expect log_files() == before
-  }
-}
+const unreadable = damage_report("its log can't be read, so restore a backup")
 
 test "a log that's cut in what it copied when it moved needs a backup" with scenarios {
   with_cell(() => {
@@ -1069,7 +1059,7 @@ test "however the log is damaged, a backup is asked for just if removing the mar
     damage_log(from_end, flipped_bits)
 
     result = run_command("cell show")
-    if result == damage_report("session {number} was committed, but that record is gone") {
+    if result == lost_commit_report(number) {
       remove_file("cell/last-commit")
       expect calibrate("commit\n").exit_code == 0
       expect words_of("show").all(line => not line.contains("500.250"))
@@ -1089,12 +1079,11 @@ test "a journal from a later build isn't told to restore a backup" with scenario
     })
 
     before = log_files()
-    for command in every_command {
-      result = run_command("cell {command}", input: "commit\n")
-      expect result.exit_code == 3 and result.stderr.contains("later release")
-      expect not result.stderr.contains("backup")
-      expect log_files() == before
-    }
+    report = run_command("cell show")
+    expect report.exit_code == 3 and report.stderr.contains("later release")
+    expect not report.stderr.contains("backup")
+    check_refused(report)
+    expect log_files() == before
   })
 }
 
@@ -1123,7 +1112,7 @@ test "whichever files are missing, a reader answers just if the log is there" wi
     if each(false, true) { switch_log_files() }
     expect calibrate("commit\n").exit_code == 0
     if each(false, true) { _ = session_under_way() }
-    reader = "cell {each(every_reader[..] + ["sessions"])}"
+    reader = "cell {each(every_reader)}"
     usual = run_command(reader)
     log_name = log_file().0
     for name in cell_files {
@@ -1678,12 +1667,10 @@ test "a show that's under way doesn't hold up a commit" with scenarios {
   })
 }
 
-const every_reader = ["show", "history vise", "compare 1 9999-12-31"]
-
 test "wherever a reader stalls, an open session goes on, and the reader sees a whole commit"
     with scenarios {
   with_cell(() => {
-    reader = each(every_reader[..] + ["sessions"])
+    reader = each(every_reader)
     operation = each(1..=max_reader_operations)
     session = session_under_way()
     before = run_command("cell {reader}")
@@ -1699,7 +1686,9 @@ test "wherever a reader stalls, a new session can begin and end" with scenarios 
     // This one makes the new session move the log to its other file, under the reader.
     if each(false, true) { kill_during("jog vise x=1") }
     (ending, exit_code) = each(("commit", 0), ("cancel", 1))
-    reader = "cell {each(every_reader)}"
+
+    // The next test is about `sessions`.
+    reader = "cell {each(every_reader.filter(command => command != "sessions"))}"
     operation = each(1..=max_reader_operations)
     before = run_command(reader)
     (result, has_ended) = sim.pause_at_file_operation(
@@ -1807,8 +1796,7 @@ test "a commit that the next session recovers isn't lost without a word" with sc
     expect calibrate("cancel").exit_code == 1
     expect output_of("show") == jogged_offsets
     for (name, backup) in backups { write_file(name, backup) }
-    expect run_command("cell show")
-      == damage_report("session 2 was committed, but that record is gone")
+    expect run_command("cell show") == lost_commit_report(2)
   })
 }
 
@@ -1827,7 +1815,7 @@ test "whoever comes after an interrupted commit, offsets that were shown aren't 
       == if shown == first_offsets {
         CommandResult { stdout: shown }
       } else {
-        damage_report("session 2 was committed, but that record is gone")
+        lost_commit_report(2)
       }
   })
 }

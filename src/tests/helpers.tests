@@ -38,6 +38,8 @@ pub fn with_cell(scene: fn()) {
   })
 }
 
+pub const every_reader = ["show", "history vise", "sessions", "compare 1 9999-12-31"]
+
 pub fn calibrate(lines: Str) -> CommandResult { run_command("cell session ann", input: lines) }
 
 // Returns what a command prints, which has to succeed with nothing to warn of.
