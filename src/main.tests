@@ -12,6 +12,11 @@ import server/scenarios {
 }
 import ./plain_cell { Cell, Committed, Line, Nudge, Part, Span, Undoable }
 import ./plain_input { Expected, Typed }
+import ./tests/faults {
+  damage_report, fail_syncs, interrupt_commit, kill_during, lasting_offsets, log_file, log_files,
+  log_names, lost_commit_report, max_file_operations, remove_spare, shown_after_fault, spare_file,
+  switch_log_files, write_files,
+}
 import ./tests/helpers {
   add_to_journal, answer_for, calibrate, check_session, every_reader, finish_with, first_offsets,
   first_session, jogged_offsets, opened, output_of, session_under_way, two_jogs, with_cell,
@@ -820,19 +825,6 @@ test "of two sessions that revert the same one at once, only one does" with scen
   })
 }
 
-// Returns what `show` prints after a fault. It may have one thing to report: that it set aside a
-// write which was cut short.
-fn shown_after_fault() -> Text {
-  result = run_command("cell show")
-  expect result.exit_code == 0
-  if result.stderr != "" {
-    expect result.stderr.lines() is [notice] and notice.ends_with("They were saved in journal.torn")
-    expect read_file_bytes("cell/journal.torn") is not none
-  }
-
-  result.stdout
-}
-
 test "a commit is recovered even if the write after it was cut short" with scenarios {
   with_cell(() => {
     faults = "cut_short(file_write, 8), crash(Disk.publish, 1)"
@@ -919,15 +911,6 @@ test "two commands at once act as if one ran after the other" with scenarios {
   })
 }
 
-fn log_files() -> List<(Text, List<u8>)> {
-  ["cell/journal.0", "cell/journal.1"].map(name => (Text(name), read_file_bytes(name) else []))
-}
-
-// The log's two files take turns, and the one in use has the most in it.
-fn log_file() -> (Text, List<u8>) {
-  log_files().max_by(file => file.1.size) else panic("there are two")
-}
-
 // Flips bits in one byte of the log, or else cuts it there.
 fn damage_log(from_end: u16, flipped_bits: u8?) {
   (name, saved) = log_file()
@@ -958,7 +941,7 @@ test "a lost commit is reported until the marker is removed" with scenarios {
   with_cell(() => {
     (name, backup) = log_file()
     expect calibrate("{two_jogs}commit\n").exit_code == 0
-    for each_file in ["cell/journal.0", "cell/journal.1"] { write_file(each_file, "") }
+    for each_file in log_names { write_file(each_file, "") }
     write_file(name, backup)
 
     expect run_command("cell show") == lost_commit_report(2)
@@ -966,14 +949,6 @@ test "a lost commit is reported until the marker is removed" with scenarios {
     remove_file("cell/last-commit")
     expect output_of("show") == first_offsets
   })
-}
-
-fn damage_report(detail: Str) -> CommandResult {
-  CommandResult { exit_code: 3, stderr: "offsets: the journal is damaged: {detail}\n" }
-}
-
-fn lost_commit_report(session: Int) -> CommandResult {
-  damage_report("session {session} was committed, but that record is gone")
 }
 
 // Checks that every command is refused with this report, and leaves the log alone. But a session
@@ -992,7 +967,7 @@ test "a log that has a session's edits, but has lost its commit, is refused" wit
     backups = log_files()
     finish_with(process, "commit\n")
     expect process.wait_for_exit(1s) == 0
-    for (name, backup) in backups { write_file(name, backup) }
+    write_files(backups)
 
     // A session that's refused mustn't make the log look whole to the next command.
     for _ in 0..2 { check_refused(lost_commit_report(2), may_recover_log: true) }
@@ -1022,7 +997,7 @@ test "a garbled marker isn't taken for no marker" with scenarios {
 
 test "a deleted log isn't taken for a new cell" with scenarios {
   with_cell(() => {
-    for name in ["cell/journal.0", "cell/journal.1"] { remove_file(name) }
+    for name in log_names { remove_file(name) }
     expect run_command("cell show").stderr.contains("the journal is damaged")
     expect calibrate(first_session).stderr.contains("the journal is damaged")
   })
@@ -1087,13 +1062,6 @@ test "a journal from a later build isn't told to restore a backup" with scenario
   })
 }
 
-// Removes the one of the log's files that isn't in use.
-fn remove_spare() {
-  (name, contents) = log_files().min_by(file => file.1.size) else panic("there are two")
-  expect contents.size == 64
-  remove_file(name)
-}
-
 test "no commit is gone with the log's spare file" with scenarios {
   with_cell(() => {
     expect calibrate("commit\n").exit_code == 0
@@ -1137,7 +1105,7 @@ test "without the spare file, damage is reported as it is with it" (
   with_cell(() => {
     if each(false, true) { switch_log_files() }
     expect calibrate("{two_jogs}commit\n").exit_code == 0
-    spare = (log_files().min_by(file => file.1.size) else panic("there are two")).0
+    spare = spare_file().0
     damage_log(from_end, flipped_bits)
     usual = run_command("cell show")
     remove_file(spare)
@@ -1174,11 +1142,7 @@ test "whatever fails as a reader puts the spare file back, no commit is lost or 
 test "a reader that puts the spare file back takes turns with other commands" with scenarios {
   with_cell(() => {
     remove_spare()
-    session = "cell session bob"
-    (first, second) =
-      each(("cell show", "cell show"), ("cell show", session), (session, "cell show"))
-    lines = "jog vise x=3\ncommit\n"
-    check_concurrent(first, second, reads: ["cell show"], first_input: lines, second_input: lines)
+    check_reader_takes_turns()
   })
 }
 
@@ -1512,55 +1476,8 @@ test "a commit that the disk refuses isn't reported as done" with scenarios {
   })
 }
 
-// More than a commit or a reader makes.
-const max_file_operations = 120
-
 // More than a reader makes if it has nothing to recover.
 const max_reader_operations = 40
-
-// Types `commit`, and runs `meanwhile` before one of the file operations that follow.
-fn interrupt_commit<R>(
-  process: HostProcess,
-  operation: Int,
-  meanwhile: concurrent fn() -> R,
-) -> R? {
-  (_, result) = sim.pause_at_file_operation(
-    operation,
-    1m,
-    () => {
-      finish_with(process, "commit\n")
-      process.wait_for_exit(10m)
-    },
-    _ => meanwhile(),
-  )
-
-  if operation == max_file_operations { expect result is none }  // So none was left out.
-  result
-}
-
-fn fail_syncs(count: Int) { main_host().edit_disk(disk => disk.failing_syncs = count) }
-
-// Recovering from a record that wasn't synced moves the log to its other file.
-fn switch_log_files() {
-  process = start_command("cell session cy")
-  expect becomes_true(1s, () => process.stdout().contains(opened))
-  set_disk_fault(:slow(10s))
-  process.type_text("jog vise x=1\n")
-  expect process.wait_for_exit(1s) is none
-  process.signal(:kill)
-  set_disk_fault(:ok)
-  expect calibrate("commit").exit_code == 0
-  expect log_file().0 == "cell/journal.1"
-}
-
-// Returns what `show` prints, once it has printed the same after a power cut.
-fn lasting_offsets() -> Text {
-  shown = output_of("show")
-  expect shown == first_offsets or shown == jogged_offsets
-  power_loss()
-  expect output_of("show") == shown
-  shown
-}
 
 type BadSync = nobodys | sessions | readers
 
@@ -1606,7 +1523,7 @@ test "a reader that's under way never sees a commit that's then taken back" with
     finish_with(process, "commit\n")
     expect process.wait_for_exit(1s) == 0
     committed = log_files()
-    for (name, contents) in uncommitted { write_file(name, contents) }
+    write_files(uncommitted)
     write_file("cell/last-commit", "1\n")
 
     // Wherever the reader lets it in, the test acts as a session whose commit the disk refuses.
@@ -1621,16 +1538,13 @@ test "a reader that's under way never sees a commit that's then taken back" with
       },
       _ => {
         held = main_host().run_function(() => lock_if_free())
-        if held is not none {
-          for (name, contents) in committed { write_file(name, contents) }
-        }
-
+        if held is not none { write_files(committed) }
         held
       },
     )
 
     if operation == max_file_operations { expect turn is none }
-    for (name, contents) in uncommitted { write_file(name, contents) }
+    write_files(uncommitted)
     _ = take turn
     expect (reader.wait_for_exit(1m), reader.stdout()) == (0, first_offsets)
   })
@@ -1730,16 +1644,6 @@ test "wherever the list of sessions stalls, it has a new session as it stood at 
   })
 }
 
-// Leaves a line's record written, but not synced. If it's a commit, it isn't marked either.
-fn kill_during(line: Str) {
-  process = session_under_way()
-  set_disk_fault(:slow(10s))
-  finish_with(process, "{line}\n")
-  expect process.wait_for_exit(1s) is none
-  process.signal(:kill)
-  set_disk_fault(:ok)
-}
-
 test "whatever fails as a reader recovers a commit, what's shown lasts" with scenarios {
   with_cell(() => {
     kill_during("commit")
@@ -1752,11 +1656,7 @@ test "whatever fails as a reader recovers a commit, what's shown lasts" with sce
 test "a reader that recovers a commit takes turns with other commands" with scenarios {
   with_cell(() => {
     kill_during("commit")
-    session = "cell session bob"
-    (first, second) =
-      each(("cell show", "cell show"), ("cell show", session), (session, "cell show"))
-    lines = "jog vise x=3\ncommit\n"
-    check_concurrent(first, second, reads: ["cell show"], first_input: lines, second_input: lines)
+    check_reader_takes_turns()
   })
 }
 
@@ -1795,7 +1695,7 @@ test "a commit that the next session recovers isn't lost without a word" with sc
     kill_during("commit")
     expect calibrate("cancel").exit_code == 1
     expect output_of("show") == jogged_offsets
-    for (name, backup) in backups { write_file(name, backup) }
+    write_files(backups)
     expect run_command("cell show") == lost_commit_report(2)
   })
 }
@@ -1810,7 +1710,7 @@ test "whoever comes after an interrupted commit, offsets that were shown aren't 
     _ = run_command("cell {each("show", "session cy")}")
     shown = output_of("show")
 
-    for (name, backup) in backups { write_file(name, backup) }
+    write_files(backups)
     expect run_command("cell show")
       == if shown == first_offsets {
         CommandResult { stdout: shown }
@@ -1862,4 +1762,12 @@ test "a session that's committed exits with 0, even if it can't print that" with
     expect process.stderr().starts_with("session 2 is committed, but that couldn't be printed")
     expect lasting_offsets() == jogged_offsets
   })
+}
+
+// Runs `show` at the same time as another one, or as a session.
+fn check_reader_takes_turns() {
+  session = "cell session bob"
+  (first, second) = each(("cell show", "cell show"), ("cell show", session), (session, "cell show"))
+  lines = "jog vise x=3\ncommit\n"
+  check_concurrent(first, second, reads: ["cell show"], first_input: lines, second_input: lines)
 }
