@@ -2,9 +2,7 @@
 import file_details
 import io
 import sim
-import system { FakeDisk, FakeEnv, FakeStdin, FakeStdout }
 import time
-import unix { FakeStderr, FakeTerminal }
 import server/scenarios {
   CommandResult, HostProcess, becomes_true, check_all_or_nothing, check_concurrent, main_host,
   move_clock, power_loss, read_file_bytes, remove_file, run_command, set_disk_fault, start_command,
@@ -18,12 +16,16 @@ import ./tests/faults {
   switch_log_files, write_files,
 }
 import ./tests/helpers {
-  add_to_journal, answer_for, calibrate, check_session, every_reader, finish_with, first_offsets,
-  first_session, jogged_offsets, opened, output_of, session_under_way, two_jogs, with_cell,
-  words_of,
+  TypedLines, add_to_journal, answer_for, calibrate, check_session, every_reader, finish_with,
+  first_offsets, first_session, jogged_offsets, opened, output_of, session_under_way, two_jogs,
+  with_cell, words_of,
 }
 
+// Runs a scene, whose commands run the real main on a simulated machine.
 pub fn with_empty_disk(scene: fn()) { scenarios.run(main, autostart: false, scene) }
+
+// Runs main once, on the fakes that a test provides, and returns its exit code.
+pub fn run_main() -> u8 { main() }
 
 test "a session prints each new offset, and commits them together" with scenarios {
   with_cell(() => {
@@ -147,135 +149,6 @@ test "input is piped even if the output goes to a terminal" with scenarios {
   })
 }
 
-// Standard input that fails once its text has been read.
-shared type FailingInput { rest: List<u8> }
-
-FailingInput is Stdin {
-  fn read(edit self, _max_bytes: Int) -> Stdin.read { panic("a Reader uses read_into") }
-
-  fn read_into(edit self, edit into: [u8]) -> Stdin.read_into {
-    if @rest.is_empty() { return :failed(:other) }
-    into[0] = @rest.remove(0)
-    :ok(1)
-  }
-
-  fn open_file(edit self) -> Stdin.open_file { :stream }
-  fn stat_file(self) -> Stdin.stat_file { :stream }
-}
-
-test "a session is discarded if what follows its commit can't be read"
-    with Stdin = FailingInput { rest: copy "{first_session}\n# checked\n".bytes },
-      Env = FakeEnv { arguments: ["cell", "session", "ann"] },
-      Fs, Disk, FileInfo, FileControl = FakeDisk.new(),
-      Stdout, Console = FakeStdout.new(),
-      Stderr = FakeStderr {},
-      Terminal = FakeTerminal { attached: false } {
-  expect main() == 3
-  expect Stderr.bytes.starts_with("session 1 is discarded")
-  state = journal.read("cell")
-  expect state.frames.is_empty() and state.sessions[0].steps.size == 2
-  expect state.sessions[0].outcome is :canceled(_)
-}
-
-// What may become of a session's input file.
-type Meddling =
-  | overwrite(TypedLines)
-  | cut(at: u16)
-  | append(Typed)
-  | flip_keeping_time(at: u16)  // Neither the size nor the time shows this one.
-  | replace_by_rename
-
-fn backdate_input() fails io.Error {
-  long_ago = system.FileTime.from_seconds(0)
-  file_details.set_times("lines", long_ago, long_ago)
-}
-
-fn meddle(meddling: Meddling) fails io.Error {
-  file = io.open_to_write("lines")
-  match meddling {
-    :overwrite(lines) => file.write_at(0, "# new\n{plain_input.text_of(lines)}")
-    :cut(at) => file.resize(Int(at) % file.size())
-    :append(typed) => file.add(plain_input.text_of([typed]))
-    :flip_keeping_time(drawn) => {
-      at = Int(drawn) % file.size()
-      file.write_at(at, [io.read("lines")[at] ^ 1])
-      backdate_input()
-    }
-    :replace_by_rename => io.save("lines", "cancel\n")
-  }
-}
-
-// Standard output that meddles with the input file, once it has let this many answers pass.
-type Meddler { meddling: Meddling, answers_left: Int }
-
-Meddler is Stdout {
-  fn write(edit self, _data: [u8]) { panic("a session's output isn't buffered") }
-  fn flush(edit self) -> Stdout.flush { :done }
-
-  fn write_unbuffered(edit self, data: [u8], _more_ms: Int) -> Stdout.write_unbuffered {
-    if data.ends_with("is committed\n") { return :done }
-    if @answers_left == 0 {
-      meddle(@meddling) catch _ { panic("the disk works") }
-    }
-
-    @answers_left -= 1
-    :done
-  }
-}
-
-// Gives the next session this file for its input, as `< lines` does.
-fn redirect_input(contents: [u8]) {
-  io.save("lines", contents)
-  backdate_input()
-  Stdin.stat_file.answer_next(:ok(io.open("lines").stat()))
-  Stdin.open_file.answer_next(:ok(io.open("lines").into_handle()))
-}
-
-test "whenever and however its input file changes, a session is discarded, but for a rename" (
-  meddling: Meddling,
-  answers: SessionsBack,
-  before: TypedLines,
-  after: TypedLines,
-)
-    with Stdin = FakeStdin.new([]),
-      Env = FakeEnv { arguments: ["cell", "session", "ann"] },
-      Fs, Disk, FileInfo, FileControl = FakeDisk.new(),
-      Stdout = Meddler { meddling, answers_left: answers },
-      Stderr = FakeStderr {},
-      Terminal = FakeTerminal { attached: false } {
-  add_to_journal("vise")
-
-  // The long comment keeps the rest of the file from being read at once.
-  rest = after + [Typed.commit_anyway]
-  redirect_input("{plain_input.text_of(before)}#{" ".repeat(5000)}\n{plain_input.text_of(rest)}")
-  exit_code = main()
-
-  is_reported =
-    Log.line.calls.any(call => "{call.args.s}" == "offsets: the input changed during the session")
-  state = journal.read("cell")
-  if Stdout.answers_left < 0 and meddling is not :replace_by_rename {
-    expect (exit_code, is_reported, state.last_commit()) == (3, true, 1)
-  } else {
-    expected = plain_input.expected_of(before + [Typed.comment] + rest, is_piped: true)
-    applied = if expected.commits { expected.jogs - expected.undone_jogs } else { 0 }
-    expect (exit_code == 0, is_reported) == (expected.commits, false)
-    expect "{state.frames["vise"].offset.x}" == "1.{applied.zero_pad(3)}"
-  }
-}
-
-test "an input file that stays as it is never looks changed, whatever its bytes" (pieces: List<u8>)
-    with Stdin = FakeStdin.new([]),
-      Env = FakeEnv { arguments: ["cell", "session", "ann"] },
-      Fs, Disk, FileInfo, FileControl = FakeDisk.new(),
-      Stdout, Console = FakeStdout.new(),
-      Stderr = FakeStderr {},
-      Terminal = FakeTerminal { attached: false } {
-  awkward: List<Text> = ["\n", "\r", "\u{feff}", "#", "\0", " ".repeat(4095)]
-  redirect_input(pieces.map(at => awkward[Int(at) % awkward.size]).join(""))
-  expect main() == 1
-  expect Stderr.bytes.ends_with("the input ended without a commit\n")
-}
-
 fn rejected_line(printed: Str) -> Int? {
   (try printed.strip_prefix("line ")).cut_text(" is rejected: ").0.to_int()
 }
@@ -299,8 +172,6 @@ fn check_text(text: Str, input: [Typed], is_piped: Bool) {
   applied = if expected.commits { expected.jogs - expected.undone_jogs } else { 0 }
   expect output_of("show").contains(" 500.{applied.zero_pad(3)} ")
 }
-
-type TypedLines = List<Typed> where it.size <= 5
 
 test "any lines around a commit end a session as a plain model says" (
   before: TypedLines,

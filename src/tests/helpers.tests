@@ -5,6 +5,7 @@ import model/frames { Limits, Offset }
 import model/ledger { Edit }
 import server/scenarios { CommandResult, HostProcess, becomes_true, run_command, start_command }
 import ../main { with_empty_disk }
+import ../plain_input { Typed }
 
 pub const opened = "is open: add, jog or limit frames, then commit or cancel\n"
 
@@ -102,3 +103,5 @@ pub fn add_to_journal(name: Str) {
 
   session.commit()
 }
+
+pub type TypedLines = List<Typed> where it.size <= 5
