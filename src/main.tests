@@ -8,8 +8,8 @@ import server/scenarios {
   move_clock, power_loss, read_file_bytes, remove_file, run_command, set_disk_fault, start_command,
   write_file,
 }
-import ./plain_cell { Cell, Committed, Line, Nudge, Part, Span, Undoable }
-import ./plain_input { Expected, Typed }
+import ./tests/plain_cell { Cell, Committed, Line, Nudge, Part, Span, Undoable }
+import ./tests/plain_input { Expected, Typed }
 import ./tests/faults {
   damage_report, fail_syncs, interrupt_commit, kill_during, lasting_offsets, log_file, log_files,
   log_names, lost_commit_report, max_file_operations, remove_spare, shown_after_fault, spare_file,

@@ -5,7 +5,7 @@ import model/frames { Limits, Offset }
 import model/ledger { Edit }
 import server/scenarios { CommandResult, HostProcess, becomes_true, run_command, start_command }
 import ../main { with_empty_disk }
-import ../plain_input { Typed }
+import ./plain_input { Typed }
 
 pub const opened = "is open: add, jog or limit frames, then commit or cancel\n"
 

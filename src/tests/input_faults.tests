@@ -6,7 +6,7 @@ import system { FakeDisk, FakeEnv, FakeStdin, FakeStdout }
 import unix { FakeStderr, FakeTerminal }
 import journal/journal
 import ../main { run_main }
-import ../plain_input { Typed }
+import ./plain_input { Typed }
 import ./helpers { TypedLines, add_to_journal, first_session }
 
 with Stdin = FakeStdin.new([]),
