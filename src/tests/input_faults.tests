@@ -6,8 +6,8 @@ import system { FakeDisk, FakeEnv, FakeStdin, FakeStdout }
 import unix { FakeStderr, FakeTerminal }
 import journal/journal
 import ../main { run_main }
-import ./plain_input { Typed }
 import ./helpers { TypedLines, add_to_journal, first_session }
+import ./plain_input { Typed }
 
 with Stdin = FakeStdin.new([]),
   Env = FakeEnv { arguments: ["cell", "session", "ann"] },
