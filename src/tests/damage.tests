@@ -4,6 +4,7 @@ import server/scenarios {
   CommandResult, main_host, read_file_bytes, remove_file, run_command, write_file,
 }
 import server/wal
+import ../main { with_empty_disk }
 import ./faults {
   damage_report, log_file, log_files, log_names, lost_commit_report, remove_spare,
   shown_after_fault, spare_file, switch_log_files, write_files,
@@ -96,6 +97,13 @@ test "a garbled marker isn't taken for no marker" with scenarios {
       each("", "\n", "0\n", "-1\n", "1 1\n", "one\n", "\0\0", "99999999999999999999\n"),
     )
     check_refused(damage_report("last-commit doesn't hold a session's number"))
+  })
+}
+
+test "a marker without a log isn't taken for a new cell" with scenarios {
+  with_empty_disk(() => {
+    write_file("cell/last-commit", "2\n")
+    expect run_command("cell show") == lost_commit_report(2)
   })
 }
 

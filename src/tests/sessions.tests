@@ -1,9 +1,10 @@
 // Edits, their answers and rejections, and how a session ends.
 import server/scenarios { CommandResult, main_host, run_command }
+import ../main { with_empty_disk }
 import ./faults { lasting_offsets }
 import ./helpers {
-  add_to_journal, answer_for, calibrate, finish_with, first_offsets, jogged_offsets, opened,
-  output_of, session_under_way, two_jogs, with_cell, words_of,
+  add_to_journal, answer_for, calibrate, check_session, finish_with, first_offsets, jogged_offsets,
+  opened, output_of, session_under_way, two_jogs, with_cell, words_of,
 }
 
 test "a session prints each new offset, and commits them together" with scenarios {
@@ -120,5 +121,60 @@ test "a session that's committed exits with 0, even if it can't print that" with
     expect process.wait_for_exit(1m) == 0
     expect process.stderr().starts_with("session 2 is committed, but that couldn't be printed")
     expect lasting_offsets() == jogged_offsets
+  })
+}
+
+test "jogs reach their limits exactly, and are read back as they were made" with scenarios {
+  with_empty_disk(() => {
+    setup = """
+      add vise x=500:495..505 rz=180:175..185
+      add tool y=0:-0.3..0.3 rx=-90:-91..-89
+      jog tool y=0.1
+      jog tool y=0.2
+      jog vise rz=1e-3 x=1.0000
+      commit
+      """
+
+    check_session(1, "ann", setup, CommandResult {
+      stdout: answer_for("vise", x: "500.000", rz: "180.000")
+        + answer_for("tool", rx: "-90.000")
+        + answer_for("tool", y: "0.100", rx: "-90.000")
+        + answer_for("tool", y: "0.300", rx: "-90.000")
+        + answer_for("vise", x: "501.000", rz: "180.001")
+        + "session 1 is committed\n",
+    })
+
+    to_limits = "jog vise rz=9 x=9\njog vise rz=4.999\njog tool y=-0.6 rx=-1\ncommit anyway\n"
+    check_session(2, "bob", to_limits, CommandResult {
+      stdout: answer_for("vise", x: "501.000", rz: "185.000")
+        + answer_for("tool", y: "-0.300", rx: "-91.000")
+        + "session 2 is committed\n",
+      stderr: "line 1 is rejected: vise axis x would be 510.000, outside 495.000..505.000",
+    })
+
+    check_session(3, "cy", "jog vise x=0.0005\njog vise x=-1\n", CommandResult {
+      exit_code: 1,
+      stdout: answer_for("vise", x: "500.000", rz: "185.000"),
+      stderr: "line 1 is rejected: axis x: '0.0005' isn't a number",
+    })
+
+    expect output_of("compare 9999-12-31 1") == """
+      frame  at                x       y      z       rx     ry       rz
+      tool   9999-12-31    0.000  -0.300  0.000  -91.000  0.000    0.000
+      tool   1             0.000   0.300  0.000  -90.000  0.000    0.000
+      tool   change        0.000   0.600  0.000    1.000  0.000    0.000
+      vise   9999-12-31  501.000   0.000  0.000    0.000  0.000  185.000
+      vise   1           501.000   0.000  0.000    0.000  0.000  180.001
+      vise   change        0.000   0.000  0.000    0.000  0.000   -4.999
+
+      """
+
+    expect run_command("cell compare 1 4")
+      == CommandResult { exit_code: 1, stderr: "offsets: there's no session 4\n" }
+    expect run_command("cell history Vise")
+      == CommandResult { exit_code: 1, stderr: "offsets: there's no frame named Vise\n" }
+    no_such_day = run_command("cell compare 2027-02-30 1")
+    expect (no_such_day.exit_code, no_such_day.stdout) == (2, "")
+    expect no_such_day.stderr.contains("date")
   })
 }
