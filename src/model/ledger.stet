@@ -2,7 +2,7 @@
 // and when the journal is replayed, so the two can't disagree.
 pub module
 
-part meaning, reverts, traces, undos
+part meaning, reverts, undo_proofs, undos
 
 import bytes { Bytes }
 import ./frames { Amount, Axis, Breach, Component, Frame, Limits, Offset }
@@ -71,7 +71,7 @@ data Draft {
 pub type Ledger {
   pub readonly frames: Map<Text, Frame> = Map(),  // as the last commit left them
   pub readonly sessions: List<Session> = [],      // those that have ended, oldest first
-  changes: List<Changes> = [],                    // what each of those changed
+  effects: List<NetEffect> = [],                  // what each of those changed
   draft: Draft? = none,
 }
   // The offsets are those that the committed sessions recorded, each to its last step, and owe
@@ -105,17 +105,17 @@ pub type Ledger {
     rewinds(draft.standing, draft.steps, @frames, entries_of(@sessions, @draft))
   }
 
-  // The changes that are kept for reverts are those that the entries give.
-  claim @changes.size == @sessions.size
+  // The effects that are kept for reverts are those that the entries give.
+  claim @effects.size == @sessions.size
   claim sessions_begun(entries_of(@sessions, @draft))
     == @sessions.size + if @draft is none { 0 } else { 1 }
   claim every session: Int, name: Text, axis: Axis {
-    kept_shift(@changes, session, name, axis)
+    kept_shift(@effects, session, name, axis)
       == shift_in(entries_of(@sessions, @draft), session, name, axis)
   }
 
   claim every at in 0..@sessions.size {
-    @sessions[at].outcome is :committed(_) or @changes[at].frames.is_empty()
+    @sessions[at].outcome is :committed(_) or @effects[at].frames.is_empty()
   }
 
 spec fn offset_in(frames: Map<Text, Frame>, name: Str) -> Offset? { frames.get(name)?.offset }
@@ -272,7 +272,7 @@ pub fn Ledger.apply(edit self, entry: Entry) fails Refusal | Obstacle | NothingT
       now = setting_of(@working_frame(name), axis)
       if made.covers(name)
           and shift_in((old self).entries(), made.session, name, axis) is some(shift) {
-        was is some(from) and now is some(to) and shift.is_undone_by(from, to)
+        was is some(from) and now is some(to) and shift.is_reverted_by(from, to)
       } else {
         now == was
       }
@@ -352,30 +352,6 @@ pub fn Ledger.apply(edit self, entry: Entry) fails Refusal | Obstacle | NothingT
   }
 }
 
-// This is worded apart from `taken_back` and `is_intact`, so that a slip in those would show.
-spec fn Shift.is_undone_by(self, from: Setting, to: Setting) -> Bool {
-  (if @before.value == @after.value {
-    to.value == from.value
-  } else {
-    from.value == @after.value and to.value == @before.value
-  })
-    and if @before.limits() == @after.limits() {
-      to.limits() == from.limits()
-    } else {
-      from.limits() == @after.limits() and to.limits() == @before.limits()
-    }
-}
-
-spec fn Setting.limits(self) -> (Amount, Amount) { (@low, @high) }
-
-fn put_back(edit frames: Map<Text, Frame>, restored: Map<Text, Restored>) {
-  claim every name: Text {
-    frames.get(name) == (restored.get(name)?.frame else (old frames).get(name))
-  }
-
-  for name, each in restored { frames[name] = each.frame }
-}
-
 // Discards the open session, if there is one, as a restart does.
 pub fn Ledger.abandon(edit self) {
   claim identical(@frames, old @frames) and not @is_open()
@@ -396,7 +372,7 @@ fn Ledger.close(edit self, outcome: Outcome) {
 
   spec before = @entries()
   Draft { technician, began, steps, frames, .. } = @draft.take() else return
-  @changes.push(if outcome is :committed(_) { changes_of(@frames, frames) } else { Changes {} })
+  @effects.push(if outcome is :committed(_) { net_effect(@frames, frames) } else { NetEffect {} })
   if outcome is :committed(_) {
     for name, frame in frames { @frames[name] = frame }
     prove every name: Text {

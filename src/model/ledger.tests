@@ -84,7 +84,7 @@ fn frame_with(axis: Axis, value: Component, low: Component, high: Component) -> 
 test "a value and its limits go back together, though neither could alone" {
   axis = each(Axis.all)
   difference = Difference { before: frame_with(axis, 1, 0, 2), after: frame_with(axis, 8, 7, 9) }
-  restored = difference.undone(difference.after)
+  restored = difference.reverted(difference.after)
   expect restored.frame == difference.before
   expect Axis.all.filter(other => restored.is_changed[Int(other)]) == [axis]
 }
@@ -93,8 +93,8 @@ test "a value goes back without its limits, and has to be within them" {
   axis = each(Axis.all)
   moved = Difference { before: frame_with(axis, 1, 0, 5), after: frame_with(axis, 3, 0, 5) }
   expect moved.first_conflict(frame_with(axis, 3, 1, 9)) is none
-  expect moved.undone(frame_with(axis, 3, 1, 9)).frame == frame_with(axis, 1, 1, 9)
-  expect moved.undone(frame_with(axis, 3, 2, 9)) fails Breach(breach)
+  expect moved.reverted(frame_with(axis, 3, 1, 9)).frame == frame_with(axis, 1, 1, 9)
+  expect moved.reverted(frame_with(axis, 3, 2, 9)) fails Breach(breach)
     and breach == Breach { axis, value: 1, low: 2, high: 9 }
   expect moved.first_conflict(frame_with(axis, each(1, 3.001), 0, 5)) == axis
 }
@@ -103,8 +103,8 @@ test "limits go back as a pair, without their value" {
   axis = each(Axis.all)
   widened = Difference { before: frame_with(axis, 1, 0, 2), after: frame_with(axis, 1, 0, 5) }
   expect widened.first_conflict(frame_with(axis, 2, 0, 5)) is none
-  expect widened.undone(frame_with(axis, 2, 0, 5)).frame == frame_with(axis, 2, 0, 2)
-  expect widened.undone(frame_with(axis, 3, 0, 5)) fails Breach(breach)
+  expect widened.reverted(frame_with(axis, 2, 0, 5)).frame == frame_with(axis, 2, 0, 2)
+  expect widened.reverted(frame_with(axis, 3, 0, 5)) fails Breach(breach)
     and breach == Breach { axis, value: 3, low: 0, high: 2 }
   expect widened.first_conflict(frame_with(axis, 1, -1, 5)) == axis
 }

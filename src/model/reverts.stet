@@ -11,25 +11,25 @@ spec fn Difference.on(self, axis: Axis) -> Shift? {
 
 // What a session did to the cell. It's worked out once, at the commit, so that replaying a revert
 // costs no more for a long session or a long journal.
-data Changes { frames: Map<Text, Difference> = Map(), added: List<Text> = [] }
+data NetEffect { frames: Map<Text, Difference> = Map(), added: List<Text> = [] }
 
-spec fn Changes.on(self, name: Str, axis: Axis) -> Shift? { (try @frames.get(name)).on(axis) }
+spec fn NetEffect.on(self, name: Str, axis: Axis) -> Shift? { (try @frames.get(name)).on(axis) }
 
-spec fn kept_shift(changes: [Changes], session: Int, name: Str, axis: Axis) -> Shift? {
-  if 1 <= session <= changes.size { changes[session - 1].on(name, axis) } else { none }
+spec fn kept_shift(effects: [NetEffect], session: Int, name: Str, axis: Axis) -> Shift? {
+  if 1 <= session <= effects.size { effects[session - 1].on(name, axis) } else { none }
 }
 
-fn changes_of(committed: Map<Text, Frame>, edited: Map<Text, Frame>) -> Changes {
+fn net_effect(committed: Map<Text, Frame>, edited: Map<Text, Frame>) -> NetEffect {
   claim every name: Text, axis: Axis {
     result.on(name, axis)
       == shift_between(setting_of(committed.get(name), axis), setting_of(edited.get(name), axis))
   }
 
-  var changes = Changes {}
-  changes.frames.reserve(edited.size)
+  var effect = NetEffect {}
+  effect.frames.reserve(edited.size)
   for name, after in edited {
     invariant every other: Text {
-      if changes.frames.get(other) is some(found) {
+      if effect.frames.get(other) is some(found) {
         committed.get(other) == found.before and edited.get(other) == found.after
       } else {
         _rest.has(other)
@@ -40,20 +40,20 @@ fn changes_of(committed: Map<Text, Frame>, edited: Map<Text, Frame>) -> Changes 
     }
 
     if committed.get(name) is some(before) {
-      if before != after { changes.frames[name] = Difference { before, after } }
+      if before != after { effect.frames[name] = Difference { before, after } }
     } else {
-      changes.added.push(name)
+      effect.added.push(name)
     }
   }
 
-  changes
+  effect
 }
 
 // Returns the frames that a session added to the cell.
 pub fn Ledger.added_by(self, session: Size) -> [Text] {
   require 1 <= session <= @sessions.size
 
-  @changes[session - 1].added
+  @effects[session - 1].added
 }
 
 // Returns the first axis on which a value or a pair of limits that would go back isn't as the
@@ -76,7 +76,7 @@ fn Difference.first_conflict(self, now: Frame) -> Axis? {
 pub data Restored { frame: Frame, is_changed: [Bool; 6] }
 
 // Values and limits go back together, so only the result has to be within limits.
-fn Difference.undone(self, now: Frame) -> Restored fails Breach {
+fn Difference.reverted(self, now: Frame) -> Restored fails Breach {
   claim succeeds == every axis: Axis { fits(taken_back(setting_of(now, axis), @on(axis))) }
   claim if fails Breach(Breach { axis, value, low, high }) {
     not (low <= value <= high)
@@ -106,11 +106,27 @@ fn Difference.undone(self, now: Frame) -> Restored fails Breach {
   Restored { frame: Frame.new(offset, limits), is_changed }
 }
 
+// This is worded apart from `taken_back` and `is_intact`, so that a slip in those would show.
+spec fn Shift.is_reverted_by(self, from: Setting, to: Setting) -> Bool {
+  (if @before.value == @after.value {
+    to.value == from.value
+  } else {
+    from.value == @after.value and to.value == @before.value
+  })
+    and if @before.limits() == @after.limits() {
+      to.limits() == from.limits()
+    } else {
+      from.limits() == @after.limits() and to.limits() == @before.limits()
+    }
+}
+
+spec fn Setting.limits(self) -> (Amount, Amount) { (@low, @high) }
+
 // Why a revert is rejected. If several apply, it's the first of these.
 pub type Obstacle =
   | not_committed
-  | nothing_to_revert
   | nothing_in(frame: Text)
+  | nothing_to_revert
   | changed_since(frame: Text, axis: Axis)
   | out_of_limits(frame: Text, breach: Breach)
 
@@ -161,9 +177,9 @@ pub fn Ledger.preview_revert(self, wanted: Revert) -> Map<Text, Restored> fails 
     fail Obstacle.not_committed
   }
 
-  differences = @changes[wanted.session - 1].frames
+  differences = @effects[wanted.session - 1].frames
   prove every name: Text, axis: Axis {
-    shift_in(entries, wanted.session, name, axis) == @changes[wanted.session - 1].on(name, axis)
+    shift_in(entries, wanted.session, name, axis) == @effects[wanted.session - 1].on(name, axis)
   }
 
   prove every name: Text {
@@ -198,7 +214,7 @@ pub fn Ledger.preview_revert(self, wanted: Revert) -> Map<Text, Restored> fails 
       }
     }
 
-    restored[name] = differences[name].undone(@known_frame(name)) catch Breach(breach) {
+    restored[name] = differences[name].reverted(@known_frame(name)) catch Breach(breach) {
       fail Obstacle.out_of_limits(name, breach)
     }
   }
@@ -231,6 +247,14 @@ fn Ledger.known_frame(self, name: Str) -> Frame {
   claim @working_frame(name) == result
 
   @working_frame(name) else panic("a frame that was committed is never removed")
+}
+
+fn put_back(edit frames: Map<Text, Frame>, restored: Map<Text, Restored>) {
+  claim every name: Text {
+    frames.get(name) == (restored.get(name)?.frame else (old frames).get(name))
+  }
+
+  for name, each in restored { frames[name] = each.frame }
 }
 
 proof fn differs(difference: Difference) {

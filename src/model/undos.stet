@@ -155,66 +155,3 @@ spec fn Replaced.leads_back(
       @has(steps, name) or session_setting(from, name, axis) == session_setting(to, name, axis)
     }
 }
-
-proof fn rewinds_longer(
-  standing: [Replaced],
-  steps: [Step],
-  longer: [Step],
-  committed: Map<Text, Frame>,
-  entries: [Entry],
-) {
-  require rewinds(standing, steps, committed, entries)
-  require steps.size <= longer.size, identical(longer[..steps.size], steps)
-  claim rewinds(standing, longer, committed, entries)
-
-  if standing.size > 0 and undo_point(entries) is some(at) {
-    rewinds_longer(standing[..standing.size - 1], steps, longer, committed, entries[..at])
-  }
-}
-
-proof fn rewinds_edit(
-  from: Draft,
-  to: Draft,
-  committed: Map<Text, Frame>,
-  entries: [Entry],
-  entry: Entry,
-) {
-  require rewinds(from.standing, from.steps, committed, entries)
-  require entry.event is :change(_) | :revert(_)
-  require from.steps.size <= to.steps.size, identical(to.steps[..from.steps.size], from.steps[..])
-  require to.standing.size == from.standing.size + 1
-  require identical(to.standing[..from.standing.size], from.standing[..])
-  require to.standing[from.standing.size].leads_back(
-    to.steps,
-    committed,
-    entries + [entry],
-    entries,
-  )
-  claim rewinds(to.standing, to.steps, committed, entries + [entry])
-
-  rewinds_longer(from.standing, from.steps, to.steps, committed, entries)
-  prove (entries + [entry])[..entries.size] == entries
-}
-
-proof fn rewinds_undo(
-  from: Draft,
-  to: Draft,
-  committed: Map<Text, Frame>,
-  entries: [Entry],
-  entry: Entry,
-) {
-  require rewinds(from.standing, from.steps, committed, entries)
-  require entry.event is :undo
-  require from.steps.size <= to.steps.size, identical(to.steps[..from.steps.size], from.steps[..])
-  require to.standing.size == from.standing.size - 1
-  require identical(from.standing[..to.standing.size], to.standing[..])
-  claim rewinds(to.standing, to.steps, committed, entries + [entry])
-
-  one_more(entries, entry)
-  if undo_point(entries) is some(at) {
-    rewinds_longer(to.standing, from.steps, to.steps, committed, entries[..at])
-    if undo_point(entries[..at]) is some(next) {
-      prove (entries + [entry])[..next] == entries[..at][..next]
-    }
-  }
-}

@@ -1,4 +1,5 @@
-// Shows that undone lines leave no trace in the frames. Only claims use this.
+// The proofs about undos: that undone lines leave no trace in the frames, and that a session keeps
+// what it needs to take each line back. Only claims use this.
 part of ledger
 
 // The journal as it would be had the undone lines, and their undos, never been typed. This is
@@ -129,6 +130,69 @@ proof fn means_the_same(entries: [Entry]) {
       prefix_is_replayable(earlier, at)
       means_the_same(earlier[..at])
       prove without_undone(entries) == without_undone(earlier[..at])
+    }
+  }
+}
+
+proof fn rewinds_longer(
+  standing: [Replaced],
+  steps: [Step],
+  longer: [Step],
+  committed: Map<Text, Frame>,
+  entries: [Entry],
+) {
+  require rewinds(standing, steps, committed, entries)
+  require steps.size <= longer.size, identical(longer[..steps.size], steps)
+  claim rewinds(standing, longer, committed, entries)
+
+  if standing.size > 0 and undo_point(entries) is some(at) {
+    rewinds_longer(standing[..standing.size - 1], steps, longer, committed, entries[..at])
+  }
+}
+
+proof fn rewinds_edit(
+  from: Draft,
+  to: Draft,
+  committed: Map<Text, Frame>,
+  entries: [Entry],
+  entry: Entry,
+) {
+  require rewinds(from.standing, from.steps, committed, entries)
+  require entry.event is :change(_) | :revert(_)
+  require from.steps.size <= to.steps.size, identical(to.steps[..from.steps.size], from.steps[..])
+  require to.standing.size == from.standing.size + 1
+  require identical(to.standing[..from.standing.size], from.standing[..])
+  require to.standing[from.standing.size].leads_back(
+    to.steps,
+    committed,
+    entries + [entry],
+    entries,
+  )
+  claim rewinds(to.standing, to.steps, committed, entries + [entry])
+
+  rewinds_longer(from.standing, from.steps, to.steps, committed, entries)
+  prove (entries + [entry])[..entries.size] == entries
+}
+
+proof fn rewinds_undo(
+  from: Draft,
+  to: Draft,
+  committed: Map<Text, Frame>,
+  entries: [Entry],
+  entry: Entry,
+) {
+  require rewinds(from.standing, from.steps, committed, entries)
+  require entry.event is :undo
+  require from.steps.size <= to.steps.size, identical(to.steps[..from.steps.size], from.steps[..])
+  require to.standing.size == from.standing.size - 1
+  require identical(from.standing[..to.standing.size], to.standing[..])
+  claim rewinds(to.standing, to.steps, committed, entries + [entry])
+
+  one_more(entries, entry)
+  if undo_point(entries) is some(at) {
+    rewinds_longer(to.standing, from.steps, to.steps, committed, entries[..at])
+    if undo_point(entries[..at]) is some(next) {
+      prove (entries + [entry])[..next] == entries[..at][..next]
     }
   }
 }
