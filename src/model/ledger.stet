@@ -230,7 +230,7 @@ pub fn Ledger.preview(self, wanted: Edit) -> Frame fails Refusal {
   changed(@working_frame(wanted.frame), wanted.change)
 }
 
-pub fn Ledger.apply(edit self, entry: Entry) fails Refusal | Obstacle | NothingToUndo {
+pub fn Ledger.apply(edit self, take entry: Entry) fails Refusal | Obstacle | NothingToUndo {
   // An entry that's refused changes nothing, and only a commit changes the cell's frames.
   claim if fails { identical(self, old self) }
   claim if entry.event is not :commit { identical(@frames, old @frames) }
@@ -306,50 +306,62 @@ pub fn Ledger.apply(edit self, entry: Entry) fails Refusal | Obstacle | NothingT
   claim if entry.event is :change(_) | :revert(_) | :undo { identical(@sessions, old @sessions) }
 
   spec before = @entries()
+  spec given = entry
   spec was = @draft
-  proof one_more(before, entry)
-  match entry.event {
+  proof one_more(before, given)
+  previewed: Previewed = match take entry.event {
     :begin(technician) => {
       @abandon()
       @draft = Draft { technician, began: entry.at }
-      prove entries_of(@sessions, @draft) == before + [entry]
+      prove entries_of(@sessions, @draft) == before + [given]
+      return
     }
-    :change(made) => {
-      frame = @preview(made)
-      edit draft = @draft else fail Refusal.no_session
-      draft.standing.push(:by_edit(draft.steps.size, draft.frames.get(made.frame)))
-      draft.steps.push(Step { at: entry.at, action: :change(made, frame.offset) })
-      draft.frames[made.frame] = frame
-      prove entries_of(@sessions, @draft) == before + [entry]
-      proof if was is some(from) and @draft is some(to) {
-        rewinds_edit(from, to, @frames, before, entry)
-      }
-    }
-    :revert(_) | :undo | :commit | :cancel if not @is_open() => fail Refusal.no_session
-    :revert(made) => {
-      restored = @preview_revert(made)
-      edit draft = @draft else fail Refusal.no_session
-      draft.standing.push(replaced_by(restored, draft.frames))
-      put_back(edit draft.frames, restored)
-      draft.steps.push(Step { at: entry.at, action: :revert(made, restored) })
-      prove entries_of(@sessions, @draft) == before + [entry]
-      proof if was is some(from) and @draft is some(to) {
-        rewinds_edit(from, to, @frames, before, entry)
-      }
-    }
-    :undo => {
-      offsets = @preview_undo()
-      edit draft = @draft else fail Refusal.no_session
-      draft.undo()
-      draft.steps.push(Step { at: entry.at, action: :undo(offsets) })
-      prove entries_of(@sessions, @draft) == before + [entry]
-      proof if was is some(from) and @draft is some(to) {
-        rewinds_undo(from, to, @frames, before, entry)
-      }
-    }
-    :commit => @close(:committed(entry.at))
-    :cancel => @close(:canceled(entry.at))
+    _ if not @is_open() => fail Refusal.no_session
+    :commit => return @close(:committed(entry.at))
+    :cancel => return @close(:canceled(entry.at))
+    :change(made) => :change(made, @preview(made))
+    :revert(made) => :revert(made, @preview_revert(made))
+    :undo => :undo(@preview_undo())
   }
+
+  edit draft = @draft else never
+  draft.add_step(entry.at, previewed)
+  prove entries_of(@sessions, @draft) == before + [given]
+  proof if was is some(from) and @draft is some(to) {
+    if given.event is :undo {
+      rewinds_undo(from, to, @frames, before, given)
+    } else {
+      rewinds_edit(from, to, @frames, before, given)
+    }
+  }
+}
+
+// An edit, a revert or an undo that's accepted, with what its preview gave.
+type Previewed =
+  | change(made: Edit, frame: Frame)
+  | revert(made: Revert, restored: Map<Text, Restored>)
+  | undo(offsets: Map<Text, Offset?>)
+
+fn Draft.add_step(edit self, at: Moment, take previewed: Previewed) {
+  action: Action = match take previewed {
+    :change(made, frame) => {
+      offset = frame.offset
+      @standing.push(:by_edit(@steps.size, @frames.get(made.frame)))
+      @frames[made.frame] = frame
+      :change(made, offset)
+    }
+    :revert(made, restored) => {
+      @standing.push(replaced_by(restored, @frames))
+      put_back(edit @frames, restored)
+      :revert(made, restored)
+    }
+    :undo(offsets) => {
+      @undo()
+      :undo(offsets)
+    }
+  }
+
+  @steps.push(Step { at, action })
 }
 
 // Discards the open session, if there is one, as a restart does.
