@@ -5,8 +5,10 @@ pub module
 import bytes
 import error
 import io
-import model/frames { Frame, Offset }
-import model/ledger { Edit, Entry, Event, Ledger, NothingToUndo, Obstacle, Restored, Revert }
+import model/frames { Frame }
+import model/ledger {
+  Edit, Entry, Event, Ledger, NothingToUndo, Obstacle, Restored, Revert, Undone,
+}
 import server/wal
 
 const log_name = "journal"
@@ -334,9 +336,8 @@ pub fn Calibration.revert(edit self, wanted: Revert) -> Map<Text, Restored>
   restored
 }
 
-// Journals an undo, and returns the offset of each frame that the undone line edited, or none for
-// a frame that it added.
-pub fn Calibration.undo(edit self) -> Map<Text, Offset?> fails NothingToUndo | Failure {
+// Journals an undo, and returns what it took back.
+pub fn Calibration.undo(edit self) -> Undone fails NothingToUndo | Failure {
   // An undo is only accepted once it's journaled, and one that fails leaves memory as it was.
   claim if succeeds {
     any wal.BlockingLog.append(_, record) returned _ { holds(record, :undo) }
@@ -346,13 +347,13 @@ pub fn Calibration.undo(edit self) -> Map<Text, Offset?> fails NothingToUndo | F
 
   // The offsets that the technician is shown are those that a commit would apply.
   claim if succeeds {
-    every name, offset in result { @state.working_frame(name)?.offset == offset }
+    every name, offset in result.offsets { @state.working_frame(name)?.offset == offset }
   }
 
-  offsets = @state.preview_undo()
+  undone = @state.preview_undo()
   held = lock_to_write(@folder)
   save(held, edit @log, edit @state, :undo) catch e { fail failure_of(e) }
-  offsets
+  undone
 }
 
 // Applies the whole session, and returns once that would survive a power failure.

@@ -32,7 +32,7 @@ pub type Refusal = no_session | unknown_frame | name_taken | out_of_limits(Breac
 pub type Action =
   | change(made: Edit, offset: Offset)
   | revert(made: Revert, restored: Map<Text, Restored>)
-  | undo(offsets: Map<Text, Offset?>)  // none for a frame whose add it took back
+  | undo(Undone)
 
 pub data Step { at: Moment, action: Action }
 
@@ -41,7 +41,7 @@ pub fn Step.offset_of(self, name: Str) -> Offset? {
   match @action {
     :change(made, offset) => if made.frame == name { offset } else { none }
     :revert(_, restored) => restored.get(name)?.frame.offset
-    :undo(offsets) => try offsets.get(name)
+    :undo(undone) => try undone.offsets.get(name)
   }
 }
 
@@ -49,15 +49,21 @@ pub fn Step.edits(self, name: Str) -> Bool {
   claim result == match @action {
     :change(made, _) => made.frame == name
     :revert(_, restored) => restored.has(name)
-    :undo(offsets) => offsets.has(name)
+    :undo(undone) => undone.offsets.has(name)
   }
 
-  if @action is :undo(offsets) { offsets.has(name) } else { @offset_of(name) is not none }
+  if @action is :undo(undone) { undone.offsets.has(name) } else { @offset_of(name) is not none }
 }
 
 pub type Outcome = committed(at: Moment) | canceled(at: Moment) | unfinished
 
-pub data Session { technician: Text, began: Moment, steps: List<Step>, outcome: Outcome }
+pub type Session {
+  pub readonly technician: Text,
+  pub readonly began: Moment,
+  pub readonly steps: List<Step>,
+  pub readonly outcome: Outcome,
+}
+  claim names_undone_steps(@technician, @began, @steps)
 
 // The open session. The frames that it has changed are kept apart until it commits.
 data Draft {
@@ -65,7 +71,7 @@ data Draft {
   began: Moment,
   steps: List<Step> = [],
   frames: Map<Text, Frame> = Map(),
-  standing: List<Replaced> = [],  // for each edit or revert that hasn't been undone, oldest first
+  standing: List<Standing> = [],  // the edits and reverts that haven't been undone, oldest first
 }
 
 pub type Ledger {
@@ -102,7 +108,12 @@ pub type Ledger {
 
   // What's kept for undos leads back through the session's lines that still stand, and no further.
   claim if @draft is some(draft) {
-    rewinds(draft.standing, draft.steps, @frames, entries_of(@sessions, @draft))
+    begun = ended_entries(@sessions).size
+    rewinds(draft.standing, draft.steps, @frames, entries_of(@sessions, @draft), begun)
+  }
+
+  claim if @draft is some(draft) {
+    names_undone_steps(draft.technician, draft.began, draft.steps)
   }
 
   // The effects that are kept for reverts are those that the entries give.
@@ -295,10 +306,10 @@ pub fn Ledger.apply(edit self, take entry: Entry) fails Refusal | Obstacle | Not
 
   // It does what its preview said, and leaves the other frames alone.
   claim if succeeds and entry.event is :undo {
-    (old self).preview_undo() returns offsets
-      and (every name, offset in offsets { @working_frame(name)?.offset == offset })
+    (old self).preview_undo() returns undone
+      and (every name, offset in undone.offsets { @working_frame(name)?.offset == offset })
       and every name: Text {
-        offsets.has(name) or @working_frame(name) == (old self).working_frame(name)
+        undone.offsets.has(name) or @working_frame(name) == (old self).working_frame(name)
       }
   }
 
@@ -328,11 +339,18 @@ pub fn Ledger.apply(edit self, take entry: Entry) fails Refusal | Obstacle | Not
   draft.add_step(entry.at, previewed)
   prove entries_of(@sessions, @draft) == before + [given]
   proof if was is some(from) and @draft is some(to) {
+    spec begun = ended_entries(@sessions).size
     if given.event is :undo {
-      rewinds_undo(from, to, @frames, before, given)
+      rewinds_undo(from, to, @frames, before, given, begun)
     } else {
-      rewinds_edit(from, to, @frames, before, given)
+      rewinds_edit(from, to, @frames, before, given, begun)
     }
+
+    undo_point_is_local(
+      ended_entries(@sessions),
+      session_entries(from.technician, from.began, from.steps),
+    )
+    names_one_more(from.technician, from.began, from.steps, to.steps)
   }
 }
 
@@ -340,24 +358,24 @@ pub fn Ledger.apply(edit self, take entry: Entry) fails Refusal | Obstacle | Not
 type Previewed =
   | change(made: Edit, frame: Frame)
   | revert(made: Revert, restored: Map<Text, Restored>)
-  | undo(offsets: Map<Text, Offset?>)
+  | undo(Undone)
 
 fn Draft.add_step(edit self, at: Moment, take previewed: Previewed) {
   action: Action = match take previewed {
     :change(made, frame) => {
       offset = frame.offset
-      @standing.push(:by_edit(@steps.size, @frames.get(made.frame)))
+      @keep_for_undo(:by_edit(@frames.get(made.frame)))
       @frames[made.frame] = frame
       :change(made, offset)
     }
     :revert(made, restored) => {
-      @standing.push(replaced_by(restored, @frames))
+      @keep_for_undo(replaced_by(restored, @frames))
       put_back(edit @frames, restored)
       :revert(made, restored)
     }
-    :undo(offsets) => {
+    :undo(undone) => {
       @undo()
-      :undo(offsets)
+      :undo(undone)
     }
   }
 
@@ -402,8 +420,8 @@ fn Ledger.close(edit self, outcome: Outcome) {
   proof if outcome is :canceled(at) { one_more(before, Entry { at, event: :cancel }) }
 }
 
-// A session's number, and the session with only the steps that it made to one frame.
-pub data Excerpt { number: Size, session: Session }
+// A session and its number, with the steps that it made to one frame.
+pub data Excerpt { number: Size, session: read Session, steps: List<Step> }
 
 // Returns a frame's history, oldest first.
 pub fn Ledger.history(self, name: Str) -> List<Excerpt> {
@@ -434,7 +452,7 @@ pub fn Ledger.history(self, name: Str) -> List<Excerpt> {
 
     steps = session.steps.filter(step => step.edits(name))
     if steps.is_empty() { continue }
-    excerpts.push(Excerpt { number: index + 1, session: Session { ..session, steps } })
+    excerpts.push(Excerpt { number: index + 1, session, steps })
   }
 
   excerpts
@@ -442,10 +460,9 @@ pub fn Ledger.history(self, name: Str) -> List<Excerpt> {
 
 spec fn is_excerpt(excerpt: Excerpt, sessions: [Session], name: Str) -> Bool {
   sessions.get(excerpt.number - 1) is some(whole)
-    and excerpt.session.technician == whole.technician
-    and excerpt.session.outcome == whole.outcome
-    and excerpt.session.steps == whole.steps.filter(step => step.edits(name))
-    and not excerpt.session.steps.is_empty()
+    and identical(excerpt.session, whole)
+    and excerpt.steps == whole.steps.filter(step => step.edits(name))
+    and not excerpt.steps.is_empty()
 }
 
 // Returns how many sessions count as over by this time: all those before the first later commit.
@@ -493,7 +510,7 @@ fn record_offsets(edit offsets: Map<Text, Offset>, steps: [Step]) {
     match step.action {
       :change(made, offset) => offsets[made.frame] = offset
       :revert(_, restored) => for name, each in restored { offsets[name] = each.frame.offset }
-      :undo(earlier) => for name, was in earlier {
+      :undo(undone) => for name, was in undone.offsets {
         if was is some(offset) { offsets[name] = offset } else { offsets.swap_remove(name) }
       }
     }

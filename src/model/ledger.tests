@@ -210,7 +210,8 @@ test "each undo goes back to just before one more line" {
 
 test "an undo passes over what's already undone" {
   ledger = after_calibration([jog("vise", 1), jog("tool", 1), jog("vise", 2), :undo, :undo])
-  expect ledger.preview_undo() == Map.of_pairs([("vise", some(Offset { x: 1 }))])
+  expect ledger.preview_undo()
+    == Undone { step: 0, offsets: Map.of_pairs([("vise", some(Offset { x: 1 }))]) }
 }
 
 test "an undo never reaches into an earlier session" {

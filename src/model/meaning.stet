@@ -18,6 +18,8 @@ spec fn ended_entries(sessions: [Session]) -> [Entry] {
 }
 
 spec fn session_entries(technician: Text, began: Moment, steps: [Step]) -> [Entry] {
+  claim result.size == steps.size + 1 and result[0].event is :begin(_)
+
   last = steps.last() else return [Entry { at: began, event: :begin(technician) }]
   session_entries(technician, began, steps[..steps.size - 1])
     + [Entry { at: last.at, event: event_of(last.action) }]

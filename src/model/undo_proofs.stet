@@ -87,10 +87,9 @@ proof fn prefix_is_replayable(entries: [Entry], count: Int) {
 
 // The line that an undo would take back is the last one that's kept, and is in the same session.
 proof fn undo_point_is_last_kept(entries: [Entry]) {
-  require is_replayable(entries)
   claim if undo_point(entries) is some(at) {
     without_undone(entries) == without_undone(entries[..at]) + [entries[at]]
-      and has_same_past(entries, entries[..at])
+      and if is_replayable(entries) { has_same_past(entries, entries[..at]) }
   }
 
   decreases entries.size
@@ -102,7 +101,7 @@ proof fn undo_point_is_last_kept(entries: [Entry]) {
     if last.event is :undo and undo_point(earlier) is some(at) {
       prove earlier[..at] == entries[..at]
       undo_point_is_last_kept(earlier)
-      prefix_is_replayable(entries, at)
+      if is_replayable(entries) { prefix_is_replayable(entries, at) }
       undo_point_is_last_kept(entries[..at])
       prove without_undone(entries) == without_undone(entries[..at])
       if undo_point(entries[..at]) is some(next) { prove entries[..at][..next] == entries[..next] }
@@ -135,18 +134,19 @@ proof fn means_the_same(entries: [Entry]) {
 }
 
 proof fn rewinds_longer(
-  standing: [Replaced],
+  standing: [Standing],
   steps: [Step],
   longer: [Step],
   committed: Map<Text, Frame>,
   entries: [Entry],
+  begun: Int,
 ) {
-  require rewinds(standing, steps, committed, entries)
+  require rewinds(standing, steps, committed, entries, begun)
   require steps.size <= longer.size, identical(longer[..steps.size], steps)
-  claim rewinds(standing, longer, committed, entries)
+  claim rewinds(standing, longer, committed, entries, begun)
 
   if standing.size > 0 and undo_point(entries) is some(at) {
-    rewinds_longer(standing[..standing.size - 1], steps, longer, committed, entries[..at])
+    rewinds_longer(standing[..standing.size - 1], steps, longer, committed, entries[..at], begun)
   }
 }
 
@@ -156,21 +156,23 @@ proof fn rewinds_edit(
   committed: Map<Text, Frame>,
   entries: [Entry],
   entry: Entry,
+  begun: Int,
 ) {
-  require rewinds(from.standing, from.steps, committed, entries)
+  require rewinds(from.standing, from.steps, committed, entries, begun)
   require entry.event is :change(_) | :revert(_)
   require from.steps.size <= to.steps.size, identical(to.steps[..from.steps.size], from.steps[..])
   require to.standing.size == from.standing.size + 1
   require identical(to.standing[..from.standing.size], from.standing[..])
+  require entries.size == begun + 1 + to.standing[from.standing.size].step
   require to.standing[from.standing.size].leads_back(
     to.steps,
     committed,
     entries + [entry],
     entries,
   )
-  claim rewinds(to.standing, to.steps, committed, entries + [entry])
+  claim rewinds(to.standing, to.steps, committed, entries + [entry], begun)
 
-  rewinds_longer(from.standing, from.steps, to.steps, committed, entries)
+  rewinds_longer(from.standing, from.steps, to.steps, committed, entries, begun)
   prove (entries + [entry])[..entries.size] == entries
 }
 
@@ -180,19 +182,82 @@ proof fn rewinds_undo(
   committed: Map<Text, Frame>,
   entries: [Entry],
   entry: Entry,
+  begun: Int,
 ) {
-  require rewinds(from.standing, from.steps, committed, entries)
+  require rewinds(from.standing, from.steps, committed, entries, begun)
   require entry.event is :undo
   require from.steps.size <= to.steps.size, identical(to.steps[..from.steps.size], from.steps[..])
   require to.standing.size == from.standing.size - 1
   require identical(from.standing[..to.standing.size], to.standing[..])
-  claim rewinds(to.standing, to.steps, committed, entries + [entry])
+  claim rewinds(to.standing, to.steps, committed, entries + [entry], begun)
 
   one_more(entries, entry)
   if undo_point(entries) is some(at) {
-    rewinds_longer(to.standing, from.steps, to.steps, committed, entries[..at])
+    rewinds_longer(to.standing, from.steps, to.steps, committed, entries[..at], begun)
     if undo_point(entries[..at]) is some(next) {
       prove (entries + [entry])[..next] == entries[..at][..next]
     }
   }
+}
+
+// What came before a session makes no difference to which of its lines an undo takes back.
+proof fn undo_point_is_local(earlier: [Entry], session: [Entry]) {
+  require session.size > 0, session[0].event is :begin(_)
+  claim if undo_point(session) is some(at) {
+    at > 0 and undo_point(earlier + session) == earlier.size + at
+  } else {
+    undo_point(earlier + session) is none
+  }
+
+  decreases session.size
+
+  if session.size > 1 {
+    rest = session[..session.size - 1]
+    prove (earlier + session)[..earlier.size + rest.size] == earlier + rest
+    undo_point_is_local(earlier, rest)
+    if undo_point(rest) is some(at) {
+      prove (earlier + session)[..earlier.size + at] == earlier + session[..at]
+      undo_point_is_local(earlier, session[..at])
+    }
+  }
+}
+
+proof fn names_one_more(technician: Text, began: Moment, steps: [Step], longer: [Step]) {
+  require names_undone_steps(technician, began, steps)
+  require longer.size == steps.size + 1, identical(longer[..steps.size], steps)
+  require if longer[steps.size].action is :undo(undone) {
+    undo_point(session_entries(technician, began, steps)) == undone.step + 1
+  }
+
+  claim names_undone_steps(technician, began, longer)
+
+  prove every at in 0..steps.size { identical(longer[..at], steps[..at]) }
+}
+
+// An undo leaves what was kept just before the step that it names. Any other step is kept.
+proof fn kept_before(session: Session, count: Int) {
+  require 1 <= count <= session.steps.size
+  claim session.kept(count)
+    == if session.steps[count - 1].action is :undo(undone) {
+      session.kept(undone.step)
+    } else {
+      session.kept(count - 1) + [session.entry(count - 1)]
+    }
+
+  steps = session.steps[..count - 1]
+  earlier = session_entries(session.technician, session.began, steps)
+  prove identical(session.steps[..count][..count - 1], steps)
+  prove session_entries(session.technician, session.began, session.steps[..count])
+    == earlier + [session.entry(count - 1)]
+  if session.steps[count - 1].action is :undo(undone) {
+    undo_point_is_last_kept(earlier)
+    first_entries(session.technician, session.began, steps, undone.step)
+    prove identical(steps[..undone.step], session.steps[..undone.step])
+  }
+}
+
+proof fn first_entries(technician: Text, began: Moment, steps: [Step], count: Int) {
+  require 0 <= count <= steps.size
+  claim session_entries(technician, began, steps)[..count + 1]
+    == session_entries(technician, began, steps[..count])
 }

@@ -1,21 +1,25 @@
-// Takes back the open session's edits and reverts, latest first.
+// Takes back the open session's edits and reverts, latest first. Only the draft's stack decides
+// which one is next. The undo's step then names it, for whoever reports on the session.
 part of ledger
+
+// An edit or a revert that hasn't been undone, by its position among the session's steps.
+data Standing { step: Size, replaced: Replaced }
 
 // What an edit or a revert replaced among the draft's frames. A frame is none if the draft didn't
 // have it yet. A replay makes one of these for each edit, so that kind doesn't copy its name.
-type Replaced = by_edit(step: Size, frame: Frame?) | by_revert(List<(Text, Frame?)>)
+type Replaced = by_edit(Frame?) | by_revert(List<(Text, Frame?)>)
 
-spec fn Replaced.holds(self, steps: [Step], name: Str, frame: Frame?) -> Bool {
-  match self {
-    :by_edit(_, kept) => @has(steps, name) and kept == frame
+spec fn Standing.holds(self, steps: [Step], name: Str, frame: Frame?) -> Bool {
+  match @replaced {
+    :by_edit(kept) => @has(steps, name) and kept == frame
     :by_revert(frames) => any pair in frames { pair.0 == name and pair.1 == frame }
   }
 }
 
-spec fn Replaced.has(self, steps: [Step], name: Str) -> Bool {
-  match self {
-    :by_edit(step, _) =>
-      step < steps.size and steps[step].action is :change(made, _) and made.frame == name
+spec fn Standing.has(self, steps: [Step], name: Str) -> Bool {
+  match @replaced {
+    :by_edit(_) =>
+      @step < steps.size and steps[@step].action is :change(made, _) and made.frame == name
     :by_revert(frames) => any pair in frames { pair.0 == name }
   }
 }
@@ -30,31 +34,45 @@ fn replaced_by(restored: Map<Text, Restored>, frames: Map<Text, Frame>) -> Repla
   :by_revert(restored.map((name, _) => (name, frames.get(name))))
 }
 
-fn Replaced.by_name(self, steps: [Step]) -> Map<Text, Frame?> {
+fn Standing.replaced_frames(self, steps: [Step]) -> Map<Text, Frame?> {
   claim every name: Text { result.has(name) == @has(steps, name) }
   claim every name, frame in result { @holds(steps, name, frame) }
 
-  match self {
-    :by_edit(step, frame) => {
-      :change(made, _) = steps[step].action else panic("that step is an edit")
+  match @replaced {
+    :by_edit(frame) => {
+      :change(made, _) = steps[@step].action else panic("that step is an edit")
       Map.of_pairs([(made.frame, frame)])
     }
     :by_revert(frames) => Map.of_pairs(frames)
   }
 }
 
+// Puts the draft's next step on the stack.
+fn Draft.keep_for_undo(edit self, take replaced: Replaced) {
+  @standing.push(Standing { step: @steps.size, replaced })
+}
+
+// What an undo takes back.
+pub data Undone {
+  step: Size,                   // its position among the session's steps
+  offsets: Map<Text, Offset?>,  // of each frame that it edited, or none for one that it added
+}
+
 pub data NothingToUndo {}
 
-// Returns the offset that an undo would give each frame that the undone line edited, or none for a
-// frame that it added. It changes nothing.
-pub fn Ledger.preview_undo(self) -> Map<Text, Offset?> fails NothingToUndo {
+// Returns what an undo would take back, and the offsets that it would give. It changes nothing.
+pub fn Ledger.preview_undo(self) -> Undone fails NothingToUndo {
   // It's only rejected if the open session has no edit or revert left.
   claim succeeds == @accepts(:undo)
 
   claim if succeeds {
+    undo_point(@entries()) == ended_entries(@sessions).size + 1 + result.step
+  }
+
+  claim if succeeds {
     undo_point(@entries()) is some(at) and every name: Text, axis: Axis {
       earlier = session_setting(@entries()[..at], name, axis)
-      if result.get(name) is some(offset) {
+      if result.offsets.get(name) is some(offset) {
         offset?.on(axis) == earlier?.value
       } else {
         earlier == session_setting(@entries(), name, axis)
@@ -65,7 +83,7 @@ pub fn Ledger.preview_undo(self) -> Map<Text, Offset?> fails NothingToUndo {
   draft = @draft else fail NothingToUndo {}
   latest = draft.standing.last() else fail NothingToUndo {}
   var offsets = Map<Text, Offset?>()
-  replaced = latest.by_name(draft.steps)
+  replaced = latest.replaced_frames(draft.steps)
   for name, frame in replaced { offsets[name] = (frame else @frames.get(name))?.offset }
   prove every name: Text { offsets.has(name) == replaced.has(name) }
   prove every name, frame in replaced { offsets[name] == (frame else @frames.get(name))?.offset }
@@ -76,7 +94,7 @@ pub fn Ledger.preview_undo(self) -> Map<Text, Offset?> fails NothingToUndo {
     }
   }
 
-  offsets
+  Undone { step: latest.step, offsets }
 }
 
 fn Draft.undo(edit self) {
@@ -93,59 +111,89 @@ fn Draft.undo(edit self) {
   }
 
   latest = @standing.pop() else panic("an undo is previewed first")
-  for name, was in latest.by_name(@steps) {
+  for name, was in latest.replaced_frames(@steps) {
     if was is some(frame) { @frames[name] = frame } else { @frames.swap_remove(name) }
+  }
+}
+
+// Each undo names the step that it takes back. A session's entries have its begin before its steps.
+spec fn names_undone_steps(technician: Text, began: Moment, steps: [Step]) -> Bool {
+  every at in 0..steps.size {
+    if steps[at].action is :undo(undone) {
+      undone.step < at
+        and undo_point(session_entries(technician, began, steps[..at])) == undone.step + 1
+    }
   }
 }
 
 // Returns the positions of the session's edits and reverts that weren't undone, in order.
 pub fn Session.standing_steps(self) -> List<Size> {
-  claim @keeps(result, @steps.size)
+  claim @keeps(result)
 
-  var standing = List<Size>()
-  for at, step in @steps {
-    invariant @keeps(standing, at)
+  // Nothing stands between an undo and the step that it took back, so this skips all of that.
+  var standing = List<Size>(), count = @steps.size
+  while count > 0 {
+    invariant 0 <= count <= @steps.size
+    invariant every at in standing { at < @steps.size }
+    invariant @kept(@steps.size).size == @kept(count).size + standing.size
+    invariant @kept(@steps.size)[..@kept(count).size] == @kept(count)
+    invariant every index, at in standing {
+      @kept(@steps.size)[@kept(@steps.size).size - 1 - index] == @entry(at)
+    }
 
-    if step.action is :undo(_) {
-      _ = standing.pop() else panic("an undo has a line to take back")
+    proof kept_before(self, count)
+    if @steps[count - 1].action is :undo(undone) {
+      count = undone.step
     } else {
-      standing.push(at)
+      count -= 1
+      standing.push(count)
     }
   }
 
+  standing.reverse()
   standing
 }
 
-// Of the session's first `count` steps, these are the ones left once undone lines are taken out.
-spec fn Session.keeps(self, positions: [Size], count: Int) -> Bool {
-  kept = without_undone(session_entries(@technician, @began, @steps[..count]))
-  kept.size == positions.size + 1 and every index, at in positions {
-    at < count
-      and kept[index + 1] == Entry { at: @steps[at].at, event: event_of(@steps[at].action) }
-  }
+// These steps are the ones left once undone lines are taken out.
+spec fn Session.keeps(self, positions: [Size]) -> Bool {
+  kept = @kept(@steps.size)
+  kept.size == positions.size + 1
+    and every index, at in positions { at < @steps.size and kept[index + 1] == @entry(at) }
+}
+
+// The session's begin, and what's left of its first `count` steps without the undone lines.
+spec fn Session.kept(self, count: Int) -> [Entry] {
+  without_undone(session_entries(@technician, @began, @steps[..count]))
+}
+
+spec fn Session.entry(self, at: Int) -> Entry {
+  Entry { at: @steps[at].at, event: event_of(@steps[at].action) }
 }
 
 // Each of these leads back to just before its line, from just before the next one that stands.
+// `begun` is the position of the session's begin among the entries.
 spec fn rewinds(
-  standing: [Replaced],
+  standing: [Standing],
   steps: [Step],
   committed: Map<Text, Frame>,
   entries: [Entry],
+  begun: Int,
 ) -> Bool {
   latest = standing.last() else return undo_point(entries) is none
   at = undo_point(entries) else return false
-  latest.leads_back(steps, committed, entries, entries[..at])
-    and rewinds(standing[..standing.size - 1], steps, committed, entries[..at])
+  at == begun + 1 + latest.step
+    and latest.leads_back(steps, committed, entries, entries[..at])
+    and rewinds(standing[..standing.size - 1], steps, committed, entries[..at], begun)
 }
 
-spec fn Replaced.leads_back(
+spec fn Standing.leads_back(
   self,
   steps: [Step],
   committed: Map<Text, Frame>,
   from: [Entry],
   to: [Entry],
 ) -> Bool {
-  (if self is :by_edit(step, _) { step < steps.size })
+  @step < steps.size
     and (every name: Text, frame: Frame?, axis: Axis {
       if @holds(steps, name, frame) {
         setting_of(frame else committed.get(name), axis) == session_setting(to, name, axis)

@@ -132,7 +132,7 @@ fn take_requests(edit session: Calibration, edit lines: Input) -> Decision
   say("session {session.number} is open: add, jog or limit frames, then commit or cancel")
   is_piped = not Terminal.is_terminal(:input)
   var line_number = 0, has_rejection = false, has_lost_report = false
-  var standing = List<Int>()  // the lines of the edits and reverts that haven't been undone
+  var step_lines = List<Int>()  // the line of each of the session's steps
   while lines.read_line() is some(line) {
     invariant has_rejection or not was_any_rejected()
     invariant requests.parse never returned some(:cancel)
@@ -157,7 +157,7 @@ fn take_requests(edit session: Calibration, edit lines: Input) -> Decision
     line_number += 1
     decision = answer(
       edit session,
-      edit standing,
+      edit step_lines,
       line,
       line_number,
       has_rejection,
@@ -204,7 +204,7 @@ fn report_rejection(line_number: Int, reason: Str) fails LostReport {
 // Carries out one line, and returns none if the session goes on.
 fn answer(
   edit session: Calibration,
-  edit standing: List<Int>,
+  edit step_lines: List<Int>,
   line: [u8],
   line_number: Int,
   has_rejection: Bool,
@@ -212,7 +212,7 @@ fn answer(
   match try requests.parse(line) {
     :change(wanted) => {
       frame = session.record(wanted) catch Refusal(refusal) { fail explain(wanted, refusal) }
-      standing.push(line_number)
+      step_lines.push(line_number)
       say_offset(wanted.frame, frame.offset)
       none
     }
@@ -221,16 +221,17 @@ fn answer(
         fail explain_revert(wanted, obstacle)
       }
 
-      standing.push(line_number)
+      step_lines.push(line_number)
       say_reverted(session.state, wanted, restored)
       none
     }
     :undo => {
-      offsets = session.undo() catch NothingToUndo(_) {
+      undone = session.undo() catch NothingToUndo(_) {
         fail Mistake { message: "there's nothing to undo" }
       }
 
-      say_undone(standing.pop() else panic("each edit or revert has its line"), offsets)
+      step_lines.push(line_number)
+      say_undone(step_lines[undone.step], undone.offsets)
       none
     }
     // A script or a paste doesn't stop at a rejection, and would commit the rest without it.

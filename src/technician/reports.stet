@@ -28,22 +28,13 @@ pub fn history(state: Ledger, name: Str) -> Text fails UnknownFrame {
   excerpts = state.history(name)
   if excerpts.is_empty() { fail UnknownFrame { name } }
   var report = ""
-  for Excerpt { number, session } in excerpts {
+  for Excerpt { number, session, steps } in excerpts {
     report.add("{describe_session(number, session)}\n")
-    var standing = List<Size>()  // the steps that haven't been undone
-    for index, step in session.steps {
-      report.add("  {step.at} {describe_action(step.action, name)}")
-      if step.action is :undo(_) {
-        undone = standing.pop() else panic("an undo has the frames of the step that it takes back")
-        report.add(" {describe_action(session.steps[undone].action, name)}")
-      } else {
-        standing.push(index)
-      }
-
-      report.add("\n")
+    for step in steps {
+      report.add("  {step.at} {describe_action(step.action, session, name)}\n")
     }
 
-    if session.outcome is :committed(_) and session.steps.last()?.offset_of(name) is some(offset) {
+    if session.outcome is :committed(_) and steps.last()?.offset_of(name) is some(offset) {
       report.add("  result {describe(offset)}\n")
     }
   }
@@ -112,7 +103,7 @@ fn describe_outcome(outcome: Outcome) -> Text {
 }
 
 // Words a step of this frame's history.
-fn describe_action(action: Action, name: Str) -> Text {
+fn describe_action(action: Action, session: Session, name: Str) -> Text {
   match action {
     :change(made, _) => describe_change(made.change)
     :revert(made, restored) => {
@@ -126,7 +117,7 @@ fn describe_action(action: Action, name: Str) -> Text {
 
       text
     }
-    :undo(_) => "undo"
+    :undo(undone) => "undo {describe_action(session.steps[undone.step].action, session, name)}"
   }
 }
 
