@@ -14,8 +14,9 @@ claim never uses Ledger.apply except [journal.replay, journal.save]
 claim never uses wal.BlockingLog.append except [journal.save]
 claim never uses wal.BlockingLog.checkpoint_if_due
 
-// The log is only written under the folder's lock, and only read in ways that check the marker.
-claim never uses wal.read except [journal.read_if_marked, journal.read_if_durable]
+// The log is only written under the folder's lock, and only read in a way that checks the marker.
+claim never uses wal.read except [journal.read_files]
+claim never uses journal.read_files except [journal.read]
 claim never uses wal.open_blocking except [journal.open]
 claim never uses wal.open except [journal.open]
 claim never uses wal.open_existing except [journal.open]

@@ -44,16 +44,6 @@ fn failure_of(e: error.Error) -> Failure {
   if e.cause is :damaged { :damaged(e.operator_message()) } else { :disk(e.operator_message()) }
 }
 
-// The log also calls it damage if a replay refuses a whole record. That record may be a later
-// build's, as the log's own message says, and a backup would lose it.
-fn failure_to_replay(e: error.Error, was_refused: Bool) -> Failure {
-  if e.cause is :damaged and not was_refused {
-    :damaged("its log can't be read, so restore a backup")
-  } else {
-    failure_of(e)
-  }
-}
-
 fn replay(edit state: Ledger, record: [u8]) -> Bool {
   // A record is never skipped or altered, and it's only refused if no session could have written
   // it.
@@ -67,6 +57,24 @@ fn replay(edit state: Ledger, record: [u8]) -> Bool {
   entry = bytes.try_decode<Entry>(record) else return false
   state.apply(entry) catch _ { return false }
   true
+}
+
+// Rebuilds the ledger from the records that the log hands over.
+type Replayer { state: Ledger = Ledger.new(), was_refused: Bool = false }
+
+fn Replayer.accept(edit self, record: [u8]) -> Bool {
+  @was_refused = not replay(edit @state, record)
+  not @was_refused
+}
+
+// The log also calls it damage if a whole record was refused. That record may be a later build's,
+// as the log's own message says, and a backup would lose it.
+fn Replayer.failure_of(self, e: error.Error) -> Failure {
+  if e.cause is :damaged and not @was_refused {
+    :damaged("its log can't be read, so restore a backup")
+  } else {
+    failure_of(e)
+  }
 }
 
 // Returns the number in the marker, or 0 if there's no marker.
@@ -148,11 +156,17 @@ pub fn read(folder: Path) -> Ledger fails Failure {
     any read_marker(_) returned marked { result.last_commit() == marked }
   }
 
-  if read_if_marked(folder) is some(state) { return state }
-  if read_if_durable(folder, lock(folder, shared: true)) is some(state) { return state }
+  // The first try takes no lock, since readers that overlap would keep a session waiting for as
+  // long as they kept coming. A session may change the files under it, so a failure doesn't count.
+  {
+    if take read_files(folder) is :marked(state) { return state }
+  } catch _ {}
+
+  if take read_under_lock(folder) is :marked(state) | :followed(state) { return state }
   recover(folder) catch :session_open {
     // A session began in the meantime, and has recovered the log itself.
-    read_if_durable(folder, lock(folder, shared: true)) else fail Failure.session_open
+    :marked(state) | :followed(state) = take read_under_lock(folder) else fail Failure.session_open
+    state
   }
 }
 
@@ -160,40 +174,36 @@ spec fn ends_in_new_commit(state: Ledger, marked: Int) -> Bool {
   state.sessions.size > marked and state.sessions.last()?.outcome is some(:committed(_))
 }
 
-// The usual way to read. It takes no lock, since readers that overlap would keep a session waiting
-// for as long as they kept coming. A marked commit is on disk for good, whatever follows it.
-fn read_if_marked(folder: Path) -> Ledger? {
-  // A session may have changed the files meanwhile, so a failure only counts under the lock.
-  (state, marked) = try (read_files(folder) catch _ { none })
-  if state.last_commit() == marked { state } else { none }
+// What a reader finds in the files.
+type Reading =
+  // The marker names the last commit, which is therefore on disk for good.
+  | marked(Ledger)
+  // It doesn't, but a session has begun since that commit. That only counts under the lock.
+  | followed(Ledger)
+  // The log ends in a commit that may not be on disk, or can't be read without its spare file.
+  | needs_recovery
+
+fn read_under_lock(folder: Path) -> Reading fails Failure {
+  _held = lock(folder, shared: true)
+  read_files(folder)
 }
 
-// Returns none if the log has to be recovered, as when it ends in a commit that may not be on disk.
-fn read_if_durable(folder: Path, _held: io.Lock) -> Ledger? fails Failure {
-  (state, marked) = try read_files(folder)
-  if state.sessions[marked..].last()?.outcome is some(:committed(_)) { return none }
-  state
-}
-
-// Returns what the log holds and the number in the marker, and changes nothing. Returns none if the
-// log lacks its spare file, since it can't be read until opening it has put that back.
-fn read_files(folder: Path) -> (Ledger, Int)? fails Failure {
+fn read_files(folder: Path) -> Reading fails Failure {
   claim never uses files except [files.read]
 
-  var state = Ledger.new(), was_refused = false
   marked = read_marker(folder)
-  wal.read(folder, log_name, record => {
-    was_refused = not replay(edit state, record)
-    not was_refused
-  }) catch e {
-    if e.cause is not :missing { fail failure_to_replay(e, was_refused) }
-    if may_hold_commit(folder) { return none }
+  var replayer = Replayer {}
+  wal.read(folder, log_name, record => replayer.accept(record)) catch e {
+    if e.cause is not :missing { fail replayer.failure_of(e) }
+    if may_hold_commit(folder) { return :needs_recovery }
     if marked == 0 { fail Failure.no_journal }
   }
 
+  var state = take replayer.state
   state.abandon()
   check_marker(state, marked)
-  (state, marked)
+  if state.last_commit() == marked { return :marked(state) }
+  if state.last_commit() < state.sessions.size { :followed(state) } else { :needs_recovery }
 }
 
 fn may_hold_commit(folder: Path) -> Bool fails Failure {
@@ -208,31 +218,31 @@ fn may_hold_commit(folder: Path) -> Bool fails Failure {
 // doesn't save what a failed one has lost. Opening the log does, by making a new copy.
 fn recover(folder: Path) -> Ledger fails Failure {
   held = lock_to_write(folder)
-  var state = Ledger.new()
-  _ = open(folder, held, edit state)
-  state.abandon()
-  state
+  var opened = open(folder, held)
+  opened.state.abandon()
+  take opened.state
 }
 
-// Replays the log into an empty ledger, and marks its last commit. The log keeps every other
-// session out until it's dropped.
-fn open(folder: Path, _held: WriteLock, edit state: Ledger) -> wal.BlockingLog fails Failure {
+// A log that's open to write, and what it holds. It keeps every other session out until it's
+// dropped.
+type Opened { log: wal.BlockingLog, state: Ledger }
+
+// Replays the log, and marks its last commit.
+fn open(folder: Path, _held: WriteLock) -> Opened fails Failure {
   // Only a commit that's on disk for good is marked, or a power cut would look like damage.
   claim before mark(_, _) { last wal.BlockingLog.is_ok returned true }
 
   marked = read_marker(folder)
-  var was_refused = false
-  log = wal.open_blocking(folder, log_name, record => {
-    was_refused = not replay(edit state, record)
-    not was_refused
-  }) catch e {
-    fail if e.cause is :busy { Failure.session_open } else { failure_to_replay(e, was_refused) }
+  var replayer = Replayer {}
+  log = wal.open_blocking(folder, log_name, record => replayer.accept(record)) catch e {
+    fail if e.cause is :busy { Failure.session_open } else { replayer.failure_of(e) }
   }
 
+  state = take replayer.state
   check_marker(state, marked)
   if not log.is_ok() { fail Failure.disk("there's no room to recover it") }
   if state.last_commit() > marked { mark(folder, state.last_commit()) }
-  log
+  Opened { log, state }
 }
 
 // The open session. It holds the log, which keeps every other session out.
@@ -258,10 +268,10 @@ pub fn begin(take folder: Path, technician: Str) -> Calibration fails Failure {
   }
 
   io.make_folders(folder) catch e { fail Failure.disk("{e}") }
-  var state = Ledger.new()
   held = lock_to_write(folder)
-  var log = open(folder, held, edit state)
-  save(held, edit log, edit state, :begin(technician)) catch e { fail failure_of(e) }
+  var opened = open(folder, held)
+  save(held, edit opened.log, edit opened.state, :begin(technician)) catch e { fail failure_of(e) }
+  Opened { log, state } = take opened
   Calibration { number: state.sessions.size + 1, state, folder, log }
 }
 
