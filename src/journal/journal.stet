@@ -303,6 +303,15 @@ fn save(_held: WriteLock, edit log: wal.BlockingLog, edit state: Ledger, take ev
   state.apply(entry) catch _ { panic("an entry is checked before it's journaled") }
 }
 
+// Saves an event under a lock of its own. A begin and a commit hold theirs for longer.
+fn lock_and_save(folder: Path, edit log: wal.BlockingLog, edit state: Ledger, take event: Event)
+    fails Failure {
+  proved require state.accepts(event)
+
+  held = lock_to_write(folder)
+  save(held, edit log, edit state, event) catch e { fail failure_of(e) }
+}
+
 spec fn holds(record: [u8], event: Event) -> Bool {
   bytes.try_decode<Entry>(record) is some(entry) and entry.event == event
 }
@@ -320,8 +329,7 @@ pub fn Calibration.record(edit self, wanted: Edit) -> Frame fails ledger.Refusal
   claim if succeeds { @state.working_frame(wanted.frame) == result }
 
   frame = @state.preview(wanted)
-  held = lock_to_write(@folder)
-  save(held, edit @log, edit @state, :change(wanted)) catch e { fail failure_of(e) }
+  lock_and_save(@folder, edit @log, edit @state, :change(wanted))
   frame
 }
 
@@ -341,8 +349,7 @@ pub fn Calibration.revert(edit self, wanted: Revert) -> Map<Text, Restored>
   }
 
   restored = @state.preview_revert(wanted)
-  held = lock_to_write(@folder)
-  save(held, edit @log, edit @state, :revert(wanted)) catch e { fail failure_of(e) }
+  lock_and_save(@folder, edit @log, edit @state, :revert(wanted))
   restored
 }
 
@@ -361,8 +368,7 @@ pub fn Calibration.undo(edit self) -> Undone fails NothingToUndo | Failure {
   }
 
   undone = @state.preview_undo()
-  held = lock_to_write(@folder)
-  save(held, edit @log, edit @state, :undo) catch e { fail failure_of(e) }
+  lock_and_save(@folder, edit @log, edit @state, :undo)
   undone
 }
 
@@ -396,6 +402,5 @@ pub fn Calibration.commit(take self) fails Failure {
 pub fn Calibration.cancel(take self) fails Failure {
   Calibration { folder, log, state, .. } = take self
   var open_log = take log, canceled = take state
-  held = lock_to_write(folder)
-  save(held, edit open_log, edit canceled, :cancel) catch e { fail failure_of(e) }
+  lock_and_save(folder, edit open_log, edit canceled, :cancel)
 }
