@@ -3,13 +3,12 @@ pub module
 
 import io
 import journal/journal { Calibration }
-import model/frames { Breach, Offset }
-import model/ledger { Edit, Ledger, NothingToUndo, Obstacle, Refusal, Restored, Revert }
+import model/ledger { NothingToUndo, Obstacle, Refusal }
 import ./input { Input }
-import ./reports
 import ./requests { Mistake }
+import ./wording { Discard, Rejection }
 
-type Decision = commit | cancel(reason: Text)
+type Decision = commit | cancel(Discard)
 
 // Standard error didn't take the news that a line was rejected.
 pub data LostReport {}
@@ -84,21 +83,21 @@ pub fn calibrate(folder: Path, technician: Str) -> Bool
   var session = journal.begin(folder, technician)
   number = session.number
   decision = take_input(edit session, at_start) catch failure {
-    discard(take session, "reading, journaling or answering a line failed")
+    discard(take session, :failed)
     fail failure
   }
 
   match decision {
     :commit => {
       session.commit()
-      say("session {number} is committed") catch e {
-        io.print_error("session {number} is committed, but that couldn't be printed: {e}")
+      say(wording.committed(number)) catch e {
+        io.print_error("{wording.committed(number)}, but that couldn't be printed: {e}")
       }
 
       true
     }
-    :cancel(reason) => {
-      discard(take session, reason)
+    :cancel(why) => {
+      discard(take session, why)
       false
     }
   }
@@ -114,8 +113,8 @@ spec fn was_any_rejected() -> Bool {
 
 fn say(line: Str) fails io.Error { io.write_stdout("{line}\n") }
 
-fn discard(take session: Calibration, reason: Str) {
-  io.print_error("session {session.number} is discarded: {reason}")
+fn discard(take session: Calibration, why: Discard) {
+  io.print_error(wording.discarded(session.number, why))
   session.cancel() catch failure { io.print_error("the cancel wasn't journaled: {failure}") }
 }
 
@@ -129,7 +128,7 @@ fn take_input(edit session: Calibration, at_start: io.Stat?) -> Decision
 
 fn take_requests(edit session: Calibration, edit lines: Input) -> Decision
     fails journal.Failure | io.Error | LostReport | input.Changed {
-  say("session {session.number} is open: add, jog or limit frames, then commit or cancel")
+  say(wording.opened(session.number))
   is_piped = not Terminal.is_terminal(:input)
   var line_number = 0, has_rejection = false, has_lost_report = false
   var step_lines = List<Int>()  // the line of each of the session's steps
@@ -161,8 +160,8 @@ fn take_requests(edit session: Calibration, edit lines: Input) -> Decision
       line,
       line_number,
       has_rejection,
-    ) catch Mistake(mistake) {
-      report_rejection(line_number, mistake.message) catch _ { has_lost_report = true }
+    ) catch Rejection(rejection) {
+      report_rejection(line_number, rejection) catch _ { has_lost_report = true }
       has_rejection = true
       continue
     }
@@ -175,7 +174,7 @@ fn take_requests(edit session: Calibration, edit lines: Input) -> Decision
     if decision is some(made) { return made }
   }
 
-  :cancel("the input ended without a commit")
+  :cancel(:no_commit)
 }
 
 // Reads what follows a piped commit. Whoever sent more would take it that all of it was applied.
@@ -185,20 +184,21 @@ fn commit_if_last(edit lines: Input, commit_line: Int) -> Decision fails io.Erro
     line_number += 1
     is_skipped = (requests.parse(line) is none) catch _ { false }
     if is_skipped { continue }
-    reason = "nothing may follow the commit on line {commit_line}"
-    report_rejection(line_number, reason) catch _ {}  // The exit code says that it's discarded.
-    return :cancel("a line followed its commit")
+
+    // If this is lost, the exit code still says that the session is discarded.
+    report_rejection(line_number, :follows_commit(commit_line)) catch _ {}
+    return :cancel(:line_after_commit)
   }
 
   :commit
 }
 
-fn report_rejection(line_number: Int, reason: Str) fails LostReport {
+fn report_rejection(line_number: Int, rejection: Rejection) fails LostReport {
   claim if succeeds { Stderr.write returned :done }
 
   // print_error makes what was typed safe to show, but doesn't tell whether it was written.
-  if Stderr.write("line {line_number} is rejected: ") is :failed(_) { fail LostReport {} }
-  io.print_error(reason)
+  if Stderr.write(wording.rejected(line_number)) is :failed(_) { fail LostReport {} }
+  io.print_error(rejection.reason())
 }
 
 // Carries out one line, and returns none if the session goes on.
@@ -208,90 +208,36 @@ fn answer(
   line: [u8],
   line_number: Int,
   has_rejection: Bool,
-) -> Decision? fails Mistake | journal.Failure | io.Error {
-  match try requests.parse(line) {
+) -> Decision? fails Rejection | journal.Failure | io.Error {
+  request = requests.parse(line) catch Mistake(mistake) { fail Rejection.mistake(mistake) }
+  match try request {
     :change(wanted) => {
-      frame = session.record(wanted) catch Refusal(refusal) { fail explain(wanted, refusal) }
+      frame = session.record(wanted) catch Refusal(refusal) {
+        fail Rejection.edit(wanted.frame, refusal)
+      }
+
       step_lines.push(line_number)
-      say_offset(wanted.frame, frame.offset)
+      say(wording.edited(wanted.frame, frame.offset))
       none
     }
     :revert(wanted) => {
       restored = session.revert(wanted) catch Obstacle(obstacle) {
-        fail explain_revert(wanted, obstacle)
+        fail Rejection.revert(wanted.session, obstacle)
       }
 
       step_lines.push(line_number)
-      say_reverted(session.state, wanted, restored)
+      for text in wording.reverted(session.state, wanted, restored) { say(text) }
       none
     }
     :undo => {
-      undone = session.undo() catch NothingToUndo(_) {
-        fail Mistake { message: "there's nothing to undo" }
-      }
-
+      undone = session.undo() catch NothingToUndo(_) { fail Rejection.nothing_to_undo }
       step_lines.push(line_number)
-      say_undone(step_lines[undone.step], undone.offsets)
+      for text in wording.undone(step_lines[undone.step], undone.offsets) { say(text) }
       none
     }
     // A script or a paste doesn't stop at a rejection, and would commit the rest without it.
-    :commit if has_rejection => fail Mistake {
-      message: "an earlier line was rejected, so type 'commit anyway' or 'cancel'",
-    }
+    :commit if has_rejection => fail Rejection.commit_after_rejection
     :commit | :commit_anyway => :commit
-    :cancel => :cancel("it was canceled")
+    :cancel => :cancel(:canceled)
   }
-}
-
-fn say_offset(name: Str, offset: Offset) fails io.Error { say("{name} {reports.describe(offset)}") }
-
-fn say_reverted(state: Ledger, wanted: Revert, restored: Map<Text, Restored>) fails io.Error {
-  var names = restored.keys()
-  if wanted.names.is_empty() { names.extend(state.added_by(wanted.session)) }
-  for name in names.sorted() {
-    if restored.get(name) is some(changed) {
-      say_offset(name, changed.frame.offset)
-    } else {
-      say("{name} stays, since session {wanted.session} added it")
-    }
-  }
-}
-
-fn say_undone(line_number: Int, offsets: Map<Text, Offset?>) fails io.Error {
-  say("line {line_number} is undone")
-  for name in offsets.keys().sorted() {
-    if offsets[name] is some(offset) {
-      say_offset(name, offset)
-    } else {
-      say("{name} is no longer a frame")
-    }
-  }
-}
-
-fn explain(wanted: Edit, refusal: Refusal) -> Mistake {
-  message: Text = match refusal {
-    :unknown_frame => "there's no frame named {wanted.frame}"
-    :name_taken => "there's already a frame named {wanted.frame}"
-    :out_of_limits(breach) => describe_breach(wanted.frame, breach)
-    :no_session => panic("a Calibration's session is open")
-  }
-
-  Mistake { message }
-}
-
-fn explain_revert(wanted: Revert, obstacle: Obstacle) -> Mistake {
-  number = wanted.session
-  message: Text = match obstacle {
-    :not_committed => return requests.not_committed("{number}")
-    :nothing_to_revert => "session {number} has nothing to revert"
-    :nothing_in(frame) => "session {number} has nothing to revert in {frame}"
-    :changed_since(frame, axis) => "{frame} axis {axis.name} has changed since session {number}"
-    :out_of_limits(frame, breach) => describe_breach(frame, breach)
-  }
-
-  Mistake { message }
-}
-
-fn describe_breach(frame: Str, breach: Breach) -> Text {
-  "{frame} axis {breach.axis.name} would be {breach.value}, outside {breach.low}..{breach.high}"
 }

@@ -5,6 +5,7 @@ import unicode
 import model/frames { Axis, Limits, Offset }
 import model/ledger { Action, Change, Excerpt, Ledger, Outcome, Restored, Session }
 import ./points { Point }
+import ./wording
 
 pub data UnknownFrame { name: Text }
 
@@ -35,7 +36,7 @@ pub fn history(state: Ledger, name: Str) -> Text fails UnknownFrame {
     }
 
     if session.outcome is :committed(_) and steps.last()?.offset_of(name) is some(offset) {
-      report.add("  result {describe(offset)}\n")
+      report.add("  result {wording.describe(offset)}\n")
     }
   }
 
@@ -84,10 +85,6 @@ pub fn compare(state: Ledger, first: Point, second: Point) -> Text fails points.
   }
 
   if rows.size == 1 { "no offset differs\n" } else { lay_out(rows) }
-}
-
-internal fn describe(offset: Offset) -> Text {
-  Axis.all.map(axis => "{axis.name}={offset.on(axis)}").join(" ")
 }
 
 fn describe_session(number: Int, session: Session) -> Text {

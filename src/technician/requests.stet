@@ -4,14 +4,22 @@ import model/ledger { Change, Edit, Revert }
 
 pub type Request = change(Edit) | revert(Revert) | undo | commit | commit_anyway | cancel
 
-pub data Mistake { message: Text }
+// The requests that have a usage to show.
+pub type Verb = add | jog | limit | revert | undo
 
-const add_usage = "add FRAME AXIS=START:LOW..HIGH ..."
-const jog_usage = "jog FRAME AXIS=AMOUNT ..."
-const limit_usage = "limit FRAME AXIS=LOW..HIGH"
-const revert_usage = "revert N [FRAME ...]"
-
-fn expected(usage: Str) -> Mistake { Mistake { message: "expected {usage}" } }
+// Why a line isn't a request.
+pub type Mistake =
+  | inner_return
+  | not_utf8
+  | unknown_verb
+  | malformed(Verb)
+  | name_not_ascii(first: Char)
+  | bad_name
+  | huge_session(digits: Text)  // No journal has that many sessions.
+  | unknown_axis(name: Text)
+  | repeated_axis(Axis)
+  | low_above_high(Axis)
+  | bad_number(axis: Axis, text: Text)
 
 // Returns none for a blank line or a comment.
 pub fn parse(line: [u8]) -> Request? fails Mistake {
@@ -24,12 +32,9 @@ pub fn parse(line: [u8]) -> Request? fails Mistake {
     if not line[first].is_space() and line[middle] == '\r' and not line[last].is_space() { fails }
   }
 
-  if line.trim().has('\r') {
-    fail Mistake { message: "a carriage return can't be inside a line" }
-  }
-
+  if line.trim().has('\r') { fail Mistake.inner_return }
   if line.trim().starts_with("#") { return none }
-  text = line.utf8() else fail Mistake { message: "the line isn't UTF-8" }
+  text = line.utf8() else fail Mistake.not_utf8
   words = text.words().list()
   if words is ["add", name, ..] { check_new_name(name) }
   match words {
@@ -42,12 +47,12 @@ pub fn parse(line: [u8]) -> Request? fails Mistake {
     ["jog", name, _, ..] => change_to(name, parse_jog(words[2..]))
     ["limit", name, word] => change_to(name, parse_limit(word))
     ["revert", number, ..] => :revert(parse_revert(number, words[2..]))
-    ["add", ..] => fail expected(add_usage)
-    ["jog", ..] => fail expected(jog_usage)
-    ["limit", ..] => fail expected(limit_usage)
-    ["revert"] => fail expected(revert_usage)
-    ["undo", ..] => fail expected("undo")
-    else => fail expected("add, jog, limit, revert, undo, commit or cancel")
+    ["add", ..] => fail Mistake.malformed(:add)
+    ["jog", ..] => fail Mistake.malformed(:jog)
+    ["limit", ..] => fail Mistake.malformed(:limit)
+    ["revert"] => fail Mistake.malformed(:revert)
+    ["undo", ..] => fail Mistake.malformed(:undo)
+    else => fail Mistake.unknown_verb
   }
 }
 
@@ -57,8 +62,7 @@ fn check_new_name(name: Str) fails Mistake {
   claim succeeds == name.chars.all(c => Int(c) <= 127)
 
   foreign = name.chars.first_where(c => Int(c) > 127) else return
-  code = Int(foreign).hex(4).upper_ascii()
-  fail Mistake { message: "a new frame's name has to be ASCII, but this one has U+{code}" }
+  fail Mistake.name_not_ascii(foreign)
 }
 
 fn change_to(name: Str, take change: Change) -> Request fails Mistake {
@@ -66,7 +70,7 @@ fn change_to(name: Str, take change: Change) -> Request fails Mistake {
 
   // With `=`, it's most likely an axis that was typed where the name belongs.
   if name.chars.any(c => c == '=' or c.is_space() or c.is_unsafe_to_print()) {
-    fail Mistake { message: "a frame's name can't have '=', a space or a control character" }
+    fail Mistake.bad_name
   }
 
   :change(Edit { frame: name, change })
@@ -74,10 +78,10 @@ fn change_to(name: Str, take change: Change) -> Request fails Mistake {
 
 fn parse_add(words: [Str]) -> Change fails Mistake {
   var offset = Offset {}, limits = Limits {}
-  for (axis, text) in by_axis(words, add_usage) {
-    (start, some(range)) = text.cut(':') else fail expected(add_usage)
+  for (axis, text) in by_axis(words, :add) {
+    (start, some(range)) = text.cut(':') else fail Mistake.malformed(:add)
     offset.set(axis, parse_number(axis, start))
-    (low, high) = parse_range(axis, range, add_usage)
+    (low, high) = parse_range(axis, range, :add)
     limits.set(axis, low, high)
   }
 
@@ -86,67 +90,54 @@ fn parse_add(words: [Str]) -> Change fails Mistake {
 
 fn parse_jog(words: [Str]) -> Change fails Mistake {
   var correction = Offset {}
-  for (axis, text) in by_axis(words, jog_usage) { correction.set(axis, parse_number(axis, text)) }
+  for (axis, text) in by_axis(words, :jog) { correction.set(axis, parse_number(axis, text)) }
   :jog(correction)
 }
 
 fn parse_limit(word: Str) -> Change fails Mistake {
-  (axis, text) = split_axis(word, limit_usage)
-  (low, high) = parse_range(axis, text, limit_usage)
+  (axis, text) = split_axis(word, :limit)
+  (low, high) = parse_range(axis, text, :limit)
   :limit(axis, low, high)
 }
 
 // The names aren't checked, since a journal's frames can be called anything.
 fn parse_revert(number: Str, names: [Str]) -> Revert fails Mistake {
-  if not number.bytes.all(byte => byte.is_digit()) { fail expected(revert_usage) }
+  if not number.bytes.all(byte => byte.is_digit()) { fail Mistake.malformed(:revert) }
   if number.parse_digits(10) is some(digits) and Size.of(digits) is some(session) {
     return Revert { session, names: Set.of(names.map(name => Text(name))).keys() }
   }
 
-  fail not_committed(number)  // No journal has that many sessions.
-}
-
-internal fn not_committed(number: Str) -> Mistake {
-  Mistake { message: "session {number} isn't committed" }
+  fail Mistake.huge_session(number)
 }
 
 // Takes apart words such as `x=1.5`, in which each axis may appear once.
-fn by_axis(words: [Str], usage: Str) -> List<(Axis, Text)> fails Mistake {
+fn by_axis(words: [Str], verb: Verb) -> List<(Axis, Text)> fails Mistake {
   var found = List<(Axis, Text)>()
   for word in words {
-    (axis, text) = split_axis(word, usage)
-    if found.any(earlier => earlier.0 == axis) {
-      fail Mistake { message: "axis {axis.name} is given twice" }
-    }
-
+    (axis, text) = split_axis(word, verb)
+    if found.any(earlier => earlier.0 == axis) { fail Mistake.repeated_axis(axis) }
     found.push((axis, text))
   }
 
   found
 }
 
-fn split_axis(word: Str, usage: Str) -> (Axis, Text) fails Mistake {
-  (name, some(text)) = word.cut('=') else fail expected(usage)
-  axis = Axis.from_name(name)
-    else fail Mistake { message: "'{name}' isn't an axis: use x, y, z, rx, ry or rz" }
+fn split_axis(word: Str, verb: Verb) -> (Axis, Text) fails Mistake {
+  (name, some(text)) = word.cut('=') else fail Mistake.malformed(verb)
+  axis = Axis.from_name(name) else fail Mistake.unknown_axis(name)
   (axis, text)
 }
 
-fn parse_range(axis: Axis, text: Str, usage: Str) -> (Component, Component) fails Mistake {
-  if text.contains("...") { fail expected(usage) }  // -5...5 would end at 0.5.
-  (low_text, some(high_text)) = text.cut_text("..") else fail expected(usage)
+fn parse_range(axis: Axis, text: Str, verb: Verb) -> (Component, Component) fails Mistake {
+  if text.contains("...") { fail Mistake.malformed(verb) }  // -5...5 would end at 0.5.
+  (low_text, some(high_text)) = text.cut_text("..") else fail Mistake.malformed(verb)
   low = parse_number(axis, low_text)
   high = parse_number(axis, high_text)
-  if low > high {
-    fail Mistake { message: "axis {axis.name}: the low limit is above the high one" }
-  }
-
+  if low > high { fail Mistake.low_above_high(axis) }
   (low, high)
 }
 
 fn parse_number(axis: Axis, text: Str) -> Component fails Mistake {
   if Amount.read(text) is some(amount) and Component.of(amount) is some(value) { return value }
-  fail Mistake {
-    message: "axis {axis.name}: '{text}' isn't a number within a trillion of 0, with at most 3 decimal places",
-  }
+  fail Mistake.bad_number(axis, text)
 }

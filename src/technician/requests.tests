@@ -1,7 +1,9 @@
+import ./wording { Rejection }
+
 fn to_vise(take change: Change) -> Request { :change(Edit { frame: "vise", change }) }
 
 fn mistake_in(line: [u8]) -> Text {
-  _ = parse(line) catch mistake { return mistake.message }
+  _ = parse(line) catch mistake { return Rejection.mistake(mistake).reason() }
   "accepted"
 }
 
@@ -29,7 +31,7 @@ test "a revert has a session's number, and any names once each, as they were typ
   expect parse(" revert 012 vise \u{e9}tau vise 7 #a x=1")
     == :revert(Revert { session: 12, names: ["vise", "\u{e9}tau", "7", "#a", "x=1"] })
   expect mistake_in("revert {each("", "vise", "vise 3", "-1", "+1", "1.0", "1e1", "3,4")}")
-    == "expected {revert_usage}"
+    == "expected revert N [FRAME ...]"
   huge = each("9223372036854775807", "99999999999999999999")
   expect mistake_in("revert {huge} vise") == "session {huge} isn't committed"
 }
@@ -43,10 +45,11 @@ test "each mistake says what's wrong" {
   expect mistake_in(each("jig vise x=1", "commit now"))
     == "expected add, jog, limit, revert, undo, commit or cancel"
   expect mistake_in("undo {each("2", "vise", "undo", "# oops")}") == "expected undo"
-  expect mistake_in(each("jog vise", "jog vise 1")) == "expected {jog_usage}"
-  expect mistake_in(each("add vise", "add vise x=1", "add vise x=1:2")) == "expected {add_usage}"
+  expect mistake_in(each("jog vise", "jog vise 1")) == "expected jog FRAME AXIS=AMOUNT ..."
+  expect mistake_in(each("add vise", "add vise x=1", "add vise x=1:2"))
+    == "expected add FRAME AXIS=START:LOW..HIGH ..."
   expect mistake_in(each("limit vise x=1..2 y=1..2", "limit vise x=-5...5"))
-    == "expected {limit_usage}"
+    == "expected limit FRAME AXIS=LOW..HIGH"
   expect mistake_in("jog vise x=1 x=2") == "axis x is given twice"
   expect mistake_in("jog vise w=1") == "'w' isn't an axis: use x, y, z, rx, ry or rz"
   expect mistake_in("limit vise y=2..1") == "axis y: the low limit is above the high one"
