@@ -1,5 +1,7 @@
-// Runs a calibration session from standard input.
+// Runs a calibration session from standard input, and commits or discards it.
 pub module
+
+part dialog
 
 import io
 import journal/journal { Calibration }
@@ -7,11 +9,6 @@ import model/ledger { NothingToUndo, Obstacle, Refusal }
 import ./input { Input }
 import ./requests { Mistake }
 import ./wording { Discard, Rejection }
-
-type Decision = commit | cancel(Discard)
-
-// Standard error didn't take the news that a line was rejected.
-pub data LostReport {}
 
 // Returns whether the session was committed.
 pub fn calibrate(folder: Path, technician: Str) -> Bool
@@ -43,33 +40,11 @@ pub fn calibrate(folder: Path, technician: Str) -> Bool
     after Input.read_line(_) returned some(line) { requests.parse(line) called }
   }
 
-  claim before Calibration.commit(_) {
-    requests.parse never returned some(:cancel)
-      and after requests.parse(_) returned some(:change(wanted)) {
-        Calibration.record(_, wanted) called
-      }
-  }
-
-  claim before Calibration.commit(_) {
-    after requests.parse(_) returned some(:revert(wanted)) { Calibration.revert(_, wanted) called }
-  }
-
-  claim before Calibration.commit(_) {
-    after requests.parse(_) returned some(:undo) { Calibration.undo called }
-  }
+  claim before Calibration.commit(_) { was_each_request_tried() }
 
   // A piped session doesn't commit in silence after it has left out a line.
   claim before Calibration.commit(_) {
-    Terminal.is_terminal(:input) returned true
-      or ((after requests.parse(_) failed _ { Stderr.write returned :done })
-        and (after Calibration.record(_, _) failed _ { Stderr.write returned :done })
-        and (after Calibration.revert(_, _) failed _ { Stderr.write returned :done })
-        and after Calibration.undo(_) failed _ { Stderr.write returned :done })
-  }
-
-  // Nor does a later report make up for one that was lost.
-  claim before Calibration.commit(_) {
-    Terminal.is_terminal(:input) returned true or report_rejection never failed
+    Terminal.is_terminal(:input) returned true or was_each_rejection_reported()
   }
 
   // The claims above see every line that's read.
@@ -82,7 +57,12 @@ pub fn calibrate(folder: Path, technician: Str) -> Bool
   at_start = input.stat()
   var session = journal.begin(folder, technician)
   number = session.number
-  decision = take_input(edit session, at_start) catch failure {
+  decision = {
+    var lines = Input.open(at_start)
+    decided = answer_until_decided(edit session, edit lines)
+    lines.check_unchanged()
+    decided
+  } catch failure {
     discard(take session, :failed)
     fail failure
   }
@@ -103,6 +83,29 @@ pub fn calibrate(folder: Path, technician: Str) -> Bool
   }
 }
 
+// Each edit, revert and undo that was read has since been tried, and no cancel was read.
+spec fn was_each_request_tried() -> Bool {
+  after requests.parse(_) returned some(request) {
+    match request {
+      :change(wanted) => Calibration.record(_, wanted) called
+      :revert(wanted) => Calibration.revert(_, wanted) called
+      :undo => Calibration.undo called
+      :cancel => false
+      :commit | :commit_anyway => true
+    }
+  }
+}
+
+// Something was written after each line that was left out, and a later report doesn't make up for
+// one that was lost.
+spec fn was_each_rejection_reported() -> Bool {
+  (after requests.parse(_) failed _ { Stderr.write returned :done })
+    and (after Calibration.record(_, _) failed _ { Stderr.write returned :done })
+    and (after Calibration.revert(_, _) failed _ { Stderr.write returned :done })
+    and (after Calibration.undo(_) failed _ { Stderr.write returned :done })
+    and report_rejection never failed
+}
+
 spec fn was_any_rejected() -> Bool {
   requests.parse failed _
     or Calibration.record failed _
@@ -116,128 +119,4 @@ fn say(line: Str) fails io.Error { io.write_stdout("{line}\n") }
 fn discard(take session: Calibration, why: Discard) {
   io.print_error(wording.discarded(session.number, why))
   session.cancel() catch failure { io.print_error("the cancel wasn't journaled: {failure}") }
-}
-
-fn take_input(edit session: Calibration, at_start: io.Stat?) -> Decision
-    fails journal.Failure | io.Error | LostReport | input.Changed {
-  var lines = Input.open(at_start)
-  decision = take_requests(edit session, edit lines)
-  lines.check_unchanged()
-  decision
-}
-
-fn take_requests(edit session: Calibration, edit lines: Input) -> Decision
-    fails journal.Failure | io.Error | LostReport | input.Changed {
-  say(wording.opened(session.number))
-  is_piped = not Terminal.is_terminal(:input)
-  var line_number = 0, has_rejection = false, has_lost_report = false
-  var step_lines = List<Int>()  // the line of each of the session's steps
-  while lines.read_line() is some(line) {
-    invariant has_rejection or not was_any_rejected()
-    invariant requests.parse never returned some(:cancel)
-    invariant after requests.parse(_) returned some(:change(wanted)) {
-      Calibration.record(_, wanted) called
-    }
-
-    invariant after requests.parse(_) returned some(:revert(wanted)) {
-      Calibration.revert(_, wanted) called
-    }
-
-    // Each undo has been tried too.
-    invariant after requests.parse(_) returned some(:undo) { Calibration.undo called }
-    invariant has_lost_report or report_rejection never failed
-    invariant has_lost_report or after requests.parse(_) failed _ { Stderr.write returned :done }
-    invariant has_lost_report
-      or after Calibration.record(_, _) failed _ { Stderr.write returned :done }
-    invariant has_lost_report
-      or after Calibration.revert(_, _) failed _ { Stderr.write returned :done }
-    invariant has_lost_report or after Calibration.undo(_) failed _ { Stderr.write returned :done }
-
-    line_number += 1
-    decision = answer(
-      edit session,
-      edit step_lines,
-      line,
-      line_number,
-      has_rejection,
-    ) catch Rejection(rejection) {
-      report_rejection(line_number, rejection) catch _ { has_lost_report = true }
-      has_rejection = true
-      continue
-    }
-
-    if is_piped and decision is some(:commit) {
-      if has_lost_report { fail LostReport {} }
-      return commit_if_last(edit lines, line_number)
-    }
-
-    if decision is some(made) { return made }
-  }
-
-  :cancel(:no_commit)
-}
-
-// Reads what follows a piped commit. Whoever sent more would take it that all of it was applied.
-fn commit_if_last(edit lines: Input, commit_line: Int) -> Decision fails io.Error | input.Changed {
-  var line_number = commit_line
-  while lines.read_line() is some(line) {
-    line_number += 1
-    is_skipped = (requests.parse(line) is none) catch _ { false }
-    if is_skipped { continue }
-
-    // If this is lost, the exit code still says that the session is discarded.
-    report_rejection(line_number, :follows_commit(commit_line)) catch _ {}
-    return :cancel(:line_after_commit)
-  }
-
-  :commit
-}
-
-fn report_rejection(line_number: Int, rejection: Rejection) fails LostReport {
-  claim if succeeds { Stderr.write returned :done }
-
-  // print_error makes what was typed safe to show, but doesn't tell whether it was written.
-  if Stderr.write(wording.rejected(line_number)) is :failed(_) { fail LostReport {} }
-  io.print_error(rejection.reason())
-}
-
-// Carries out one line, and returns none if the session goes on.
-fn answer(
-  edit session: Calibration,
-  edit step_lines: List<Int>,
-  line: [u8],
-  line_number: Int,
-  has_rejection: Bool,
-) -> Decision? fails Rejection | journal.Failure | io.Error {
-  request = requests.parse(line) catch Mistake(mistake) { fail Rejection.mistake(mistake) }
-  match try request {
-    :change(wanted) => {
-      frame = session.record(wanted) catch Refusal(refusal) {
-        fail Rejection.edit(wanted.frame, refusal)
-      }
-
-      step_lines.push(line_number)
-      say(wording.edited(wanted.frame, frame.offset))
-      none
-    }
-    :revert(wanted) => {
-      restored = session.revert(wanted) catch Obstacle(obstacle) {
-        fail Rejection.revert(wanted.session, obstacle)
-      }
-
-      step_lines.push(line_number)
-      for text in wording.reverted(session.state, wanted, restored) { say(text) }
-      none
-    }
-    :undo => {
-      undone = session.undo() catch NothingToUndo(_) { fail Rejection.nothing_to_undo }
-      step_lines.push(line_number)
-      for text in wording.undone(step_lines[undone.step], undone.offsets) { say(text) }
-      none
-    }
-    // A script or a paste doesn't stop at a rejection, and would commit the rest without it.
-    :commit if has_rejection => fail Rejection.commit_after_rejection
-    :commit | :commit_anyway => :commit
-    :cancel => :cancel(:canceled)
-  }
 }
