@@ -49,24 +49,24 @@ fn Dialog.next_line(edit self, edit lines: Input) -> List<u8>? fails io.Error | 
 fn Dialog.answer(edit self, edit session: Calibration, line: [u8]) -> Decision?
     fails Rejection | journal.Failure | io.Error {
   request = requests.parse(line) catch Mistake(mistake) { fail Rejection.mistake(mistake) }
-  answers: List<Text> = match try request {
+  match try request {
     :change(wanted) => {
       frame = session.record(wanted) catch Refusal(refusal) {
         fail Rejection.edit(wanted.frame, refusal)
       }
 
-      [wording.edited(wanted.frame, frame.offset)]
+      @confirm_step([wording.edited(wanted.frame, frame.offset)])
     }
     :revert(wanted) => {
       restored = session.revert(wanted) catch Obstacle(obstacle) {
         fail Rejection.revert(wanted.session, obstacle)
       }
 
-      wording.reverted(session.state, wanted, restored)
+      @confirm_step(wording.reverted(session.state, wanted, restored))
     }
     :undo => {
       undone = session.undo() catch NothingToUndo(_) { fail Rejection.nothing_to_undo }
-      wording.undone(@step_lines[undone.step], undone.offsets)
+      @confirm_step(wording.undone(@step_lines[undone.step], undone.offsets))
     }
     // A script or a paste doesn't stop at a rejection, and would commit the rest without it.
     :commit if @has_rejection => fail Rejection.commit_after_rejection
@@ -74,9 +74,13 @@ fn Dialog.answer(edit self, edit session: Calibration, line: [u8]) -> Decision?
     :cancel => return :cancel(:canceled)
   }
 
+  none
+}
+
+// Notes that the latest line made a step, and answers it.
+fn Dialog.confirm_step(edit self, answers: [Text]) fails io.Error {
   @step_lines.push(@line_number)
   for text in answers { say(text) }
-  none
 }
 
 // Reads what follows a piped commit. Whoever sent more would take it that all of it was applied.
