@@ -124,6 +124,51 @@ test "slips are undone, and the sessions go on as if they'd never been typed" wi
   })
 }
 
+test "edits and undos can alternate, and history pairs each undo with its line" with scenarios {
+  with_empty_disk(() => {
+    at_0 = answer_for("a")
+    at_3 = answer_for("a", x: "3.000")
+    check_session(1, "ann", "add a x=0:-5..5\ncommit\n", CommandResult {
+      stdout: at_0 + "session 1 is committed\n",
+    })
+
+    check_session(2, "ann", "jog a x=1\nundo\njog a x=2\nundo\njog a x=3\ncommit\n", CommandResult {
+      stdout: answer_for("a", x: "1.000")
+        + undone(1, at_0)
+        + answer_for("a", x: "2.000")
+        + undone(3, at_0)
+        + at_3
+        + "session 2 is committed\n",
+    })
+
+    check_session(3, "ann", "revert 2\nundo\nrevert 2\nundo\ncommit\n", CommandResult {
+      stdout: at_0 + undone(1, at_3) + at_0 + undone(3, at_3) + "session 3 is committed\n",
+    })
+
+    expect output_of("compare 2 3") == "no offset differs\n"
+    unknown = run_command("cell history b")
+    expect (unknown.exit_code, unknown.stdout) == (1, "") and unknown.stderr.contains("frame")
+    expect words_of("history a").join("\n") == """
+      session 1 by ann, committed at
+      add x=0.000:-5.000..5.000
+      result x=0.000 y=0.000 z=0.000 rx=0.000 ry=0.000 rz=0.000
+      session 2 by ann, committed at
+      jog x=1.000
+      undo jog x=1.000
+      jog x=2.000
+      undo jog x=2.000
+      jog x=3.000
+      result x=3.000 y=0.000 z=0.000 rx=0.000 ry=0.000 rz=0.000
+      session 3 by ann, committed at
+      revert 2 x=0.000:-5.000..5.000
+      undo revert 2 x=0.000:-5.000..5.000
+      revert 2 x=0.000:-5.000..5.000
+      undo revert 2 x=0.000:-5.000..5.000
+      result x=3.000 y=0.000 z=0.000 rx=0.000 ry=0.000 rz=0.000
+      """
+  })
+}
+
 test "an undone revert says nothing of the frames that stayed" with scenarios {
   with_cell(() => {
     expect calibrate("add jig x=0:0..1\njog vise x=1\ncommit\n").exit_code == 0
