@@ -1,3 +1,4 @@
+import sim
 import ./frames { Limits, Offset }
 
 fn edit_of(frame: Str, take change: Change) -> Event { :change(Edit { frame, change }) }
@@ -230,4 +231,16 @@ test "what was undone is no part of a later revert" {
   lines: List<Event> = [jog("vise", 0, 1), revert(2), jog("table", 1), :undo, :undo]
   ledger = after_calibration(lines + [:commit, :begin("di")])
   expect ledger.reverted(3) == [("vise", Offset { x: 1 })]
+}
+
+// A pointer takes 8 bytes, and a list that grows by doubling asks for up to four times what it
+// holds.
+test "a frame's history takes no more room than a list of pointers to its steps" {
+  lines = [each(jog("vise", 1), revert(2)), :undo].repeat(500)
+  ledger = after_calibration(lines + [Event.commit])
+  bytes_used = sim.bytes_allocated(() => {
+    expect ledger.history("vise").last()?.steps.size == lines.size
+  })
+
+  expect bytes_used <= 4 * 8 * lines.size
 }
