@@ -28,8 +28,9 @@ claim every entry: Entry { bytes.try_decode<Entry>(bytes.encode(entry)) == entry
 
 pub type Refusal = no_session | unknown_frame | name_taken | out_of_limits(Breach)
 
-// An edit, a revert or an undo that was accepted, with what it gave its frames.
-pub type Action =
+// An edit, a revert or an undo that was accepted, with what it gave its frames. A journal can have
+// millions, so it's unique: a reader has to borrow a step or a session, and can't copy one.
+pub unique type Action =
   | change(made: Edit, offset: Offset)
   | revert(made: Revert, restored: Map<Text, Restored>)
   | undo(Undone)
