@@ -1,5 +1,6 @@
 #!/bin/sh
-# Undoes JOGS corrections in a row, and then a revert of FRAMES frames.
+# Undoes JOGS corrections in a row, then a revert of FRAMES frames, and then JOGS corrections, each as
+# soon as it's made.
 set -eu
 jogs=${JOGS:-2000}
 frames=${FRAMES:-1000}
@@ -30,3 +31,14 @@ printf 'revert 3\nundo\ncommit\n' | "$PROGRAM" cell session cy > answers
 "$PROGRAM" cell show | awk 'NR > 1 { print $1, "x=" $2 }' > shown
 sed '1,/is undone/d' answers | awk '$2 ~ /^x=/ { print $1, $2 }' | cmp - shown
 [ "$("$PROGRAM" cell compare 3 4)" = "no offset differs" ]
+
+awk -v jogs="$jogs" 'BEGIN {
+  for (i = 1; i <= jogs; i++) print "jog f1 x=" i "\nundo"
+  print "commit"
+}' | "$PROGRAM" cell session dee > /dev/null
+
+# Each undo is listed with its own jog.
+awk -v jogs="$jogs" 'BEGIN {
+  for (i = 1; i <= jogs; i++) print "jog x=" i ".000\nundo jog x=" i ".000"
+}' > expected
+"$PROGRAM" cell history f1 | sed '1,/^session 5 /d; $d' | cut -d ' ' -f 4- | cmp - expected

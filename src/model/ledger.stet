@@ -422,7 +422,7 @@ fn Ledger.close(edit self, outcome: Outcome) {
 }
 
 // A session and its number, with the steps that it made to one frame.
-pub data Excerpt { number: Size, session: read Session, steps: List<Step> }
+pub data Excerpt { number: Size, session: read Session, steps: List<read Step> }
 
 // Returns a frame's history, oldest first.
 pub fn Ledger.history(self, name: Str) -> List<Excerpt> {
@@ -451,7 +451,8 @@ pub fn Ledger.history(self, name: Str) -> List<Excerpt> {
 
     invariant every at in 1..excerpts.size { excerpts[at - 1].number < excerpts[at].number }
 
-    steps = session.steps.filter(step => step.edits(name))
+    steps: List<read Step> =
+      session.steps.filter_map(step => if step.edits(name) { step } else { none })
     if steps.is_empty() { continue }
     excerpts.push(Excerpt { number: index + 1, session, steps })
   }
