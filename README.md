@@ -144,7 +144,7 @@ write waits.
 
 Back up the whole folder, while no session is open. `journal.0` and `journal.1` are the log, which
 only their owner can read. It's never trimmed, and each command replays all of it. A million
-corrections take 70 MB on disk, and about a second and 250 to 500 MB of memory to replay. A revert or
+corrections take 70 MB on disk, and about a second and 250 to 350 MB of memory to replay. A revert or
 an undo costs about as much as a jog for each frame that it changes, in up to about twice the memory.
 
 The log moves between its two files now and then, and the one that's not in use has 64 bytes. If that
@@ -203,7 +203,7 @@ The proofs stop at the files, and at the text that's read and printed. The rest 
   frames that a revert or an undo is listed under, the reason that's given when several apply, and the
   warning about a wrong clock. The tests compare whole runs of sessions with a plain model.
 
-Speed and memory were measured by hand.
+Speed and memory were measured by hand, apart from a test that `history` copies no edits.
 
 ## The code
 
